@@ -1,0 +1,24 @@
+# Notes
+
+## Open questions
+SPEC.md leaves these open. Each says what the package does today.
+- **What does a failed exit mean?** The component is still in that stage, so its parent and its
+  exclusive siblings wait until the caller retries. Counting it as gone would let a parent be torn
+  down around a live child.
+- **Which exclusive sibling gets the top?** The one that asked for it last, among those that aren't
+  capped below it and haven't failed an entry. When it withdraws, the one before gets the top back.
+- **Does "rises only after the previous one has stepped down" cover the lower stages?** No, only the
+  top. The newcomer climbs the rest while the previous one is stepping down.
+- **Does a move tear a component down?** Only as far as its new place demands. If the new parent is
+  still climbing, the component waits under the old one, and is bound by both until it moves.
+
+## Rules that must always hold
+1. A child is never at a higher stage than its parent, even halfway through a step or a move.
+2. A component moves one rung at a time, and has at most one step running.
+3. A component's completed entries and exits for each stage strictly alternate, starting with an
+   entry, and it's never forgotten while it's still in a stage.
+4. At most one of a set of exclusive siblings is at the top, and the next starts to enter it only
+   after the previous one has finished leaving.
+5. Nothing gets stuck: if every step is completed, each component ends up as high as its wish, its
+   cap, its parent and its siblings allow, and no higher.
+6. A call that's refused, such as a second report of one step, changes nothing.
