@@ -1,0 +1,116 @@
+// Decides which steps to take, from what the caller wishes for.
+//
+// Each component has a target, which is the height that it's heading for. A change only visits the
+// components that it could affect, so reporting one step doesn't cost a pass over the whole tree.
+import ./positions { Direction, Height, Outcome, Positions, Serial }
+
+// The number tells this step from any other attempt at the same rung.
+pub data Step { number: Int, serial: Serial, direction: Direction, height: Height }
+
+pub data Plan {
+  desired: Height = 0,
+  target: Height = 0,
+  running: Step? = none,
+  // The components whose targets depend on this one's.
+  dependents: Set<Serial> = Set(),
+}
+
+pub type Planner {
+  pub readonly positions: Positions,
+  pub readonly plans: Map<Serial, Plan> = Map(),
+  // The components whose plans may be out of date. It's empty between calls.
+  stale: Deque<Serial> = Deque(),
+  // The components that may have become ready for a step since the last were handed out.
+  maybe_ready: Set<Serial> = Set(),
+  attached_count: Int = 0,
+  step_count: Int = 0,
+}
+
+pub fn Planner.new(top: Height) -> Planner { Planner { positions: Positions.new(top) } }
+
+pub fn Planner.attach(edit self, parent: Serial?) -> Serial {
+  @attached_count += 1
+  serial = @attached_count
+  @positions.add(serial, parent)
+  @plans[serial] = Plan {}
+  if parent is some(above) { @plans[above].dependents.add(serial) }
+  serial
+}
+
+pub fn Planner.set_desired(edit self, serial: Serial, desired: Height) {
+  @plans[serial].desired = desired
+  @reconsider(serial)
+}
+
+// Starts every step that's wanted and safe, in the order that the components were attached.
+pub fn Planner.next_steps(edit self) -> List<Step> {
+  // Clearing the set would keep its memory, and make each later call pay for the largest batch.
+  serials = replace(edit @maybe_ready, Set()).keys().sorted()
+  var steps = List<Step>()
+  for serial in serials {
+    if @start_step(serial) is some(step) { steps.push(step) }
+  }
+
+  steps
+}
+
+fn Planner.start_step(edit self, serial: Serial) -> Step? {
+  height = @positions.all[serial].height
+  target = @plans[serial].target
+  if height == target { return none }
+
+  direction: Direction = if height < target { :enter } else { :exit }
+  if not @positions.begin(serial, direction) { return none }
+
+  @step_count += 1
+  crossed = if direction == :enter { height + 1 } else { height }
+  step = Step { number: @step_count, serial, direction, height: crossed }
+  @plans[serial].running = step
+  step
+}
+
+pub fn Planner.is_running(self, step: Step) -> Bool {
+  @plans.get(step.serial) is some(plan) and plan.running == step
+}
+
+pub fn Planner.complete(edit self, step: Step) {
+  require @is_running(step)
+
+  serial = step.serial
+  @positions.finish(serial, :completed)
+  @plans[serial].running = none
+
+  // Ending up on the step's rung lets children follow, and ending up below it lets the parent down.
+  if @positions.all[serial].height == step.height {
+    @mark_dependents(serial)
+  } else if @positions.all[serial].parent is some(parent) {
+    @stale.push_back(parent)
+  }
+
+  @reconsider(serial)
+}
+
+// Brings a component's plan up to date, and then every plan that depends on it.
+fn Planner.reconsider(edit self, changed: Serial) {
+  @stale.push_back(changed)
+  while @stale.pop_front() is some(serial) {
+    @maybe_ready.add(serial)
+    target = @target_of(serial)
+    if target != @plans[serial].target {
+      @plans[serial].target = target
+      @mark_dependents(serial)
+    }
+  }
+}
+
+fn Planner.mark_dependents(edit self, serial: Serial) {
+  for dependent in @plans[serial].dependents { @stale.push_back(dependent) }
+}
+
+fn Planner.target_of(self, serial: Serial) -> Height {
+  min(@plans[serial].desired, @limit_under(@positions.all[serial].parent))
+}
+
+fn Planner.limit_under(self, parent: Serial?) -> Height {
+  if parent is some(above) { @plans[above].target } else { @positions.top }
+}

@@ -1,0 +1,77 @@
+import lifecycle { Tree }
+import ./screens { Screens, Stage, active_window, only_step, run }
+
+test "parents rise first" {
+  var tree = Screens.new(Stage.all)
+  tree.attach("window")
+  tree.attach("panel", parent: "window")
+  tree.set_desired("panel", :at(:active))
+  expect run(edit tree).is_empty()
+
+  tree.set_desired("window", :at(:visible))
+  expect run(edit tree)
+    == ["window enter created", "window enter visible, panel enter created", "panel enter visible"]
+
+  expect tree.level("panel") == :at(:visible)
+}
+
+test "children come down first, and return when their parent does" {
+  var tree = active_window()
+  tree.set_desired("window", :at(:created))
+  expect run(edit tree)
+    == ["panel exit active", "window exit active, panel exit visible", "window exit visible"]
+
+  tree.set_desired("window", :at(:active))
+  _ = run(edit tree)
+  expect tree.level("panel") == :at(:active)
+}
+
+test "a component finishes its running step before it turns round" {
+  var tree = active_window()
+  tree.set_desired("window", :off)
+  step = only_step(edit tree, "panel exit active")
+  tree.set_desired("window", :at(:active))
+  expect tree.next_steps().is_empty()
+  expect tree.level("panel") == :at(:active)
+
+  tree.complete(step)
+  expect run(edit tree) == ["panel enter active"]
+}
+
+test "a wish that's withdrawn before the next steps are asked for costs none" {
+  var tree = active_window()
+  tree.set_desired("window", :off)
+  tree.set_desired("window", :at(:active))
+  expect run(edit tree).is_empty()
+}
+
+test "an old report isn't mistaken for a later attempt at the same step" {
+  var tree = active_window()
+  tree.set_desired("panel", :at(:visible))
+  first = only_step(edit tree, "panel exit active")
+  tree.complete(first)
+  expect tree.complete(first) fails :not_running
+
+  tree.set_desired("panel", :at(:active))
+  _ = run(edit tree)
+  tree.set_desired("panel", :at(:visible))
+  second = only_step(edit tree, "panel exit active")
+  expect tree.complete(first) fails :not_running
+  tree.complete(second)
+}
+
+test "a ladder needs at least one stage, and none twice" {
+  expect Tree<Int, Text>.new([]) fails :empty_ladder
+  expect Tree<Int, Text>.new(["loaded", "running", "loaded"]) fails :repeated_stage
+}
+
+test "unknown names are refused" {
+  var tree = Screens.new([:created, :active])
+  tree.attach("window")
+  expect tree.attach("window") fails :already_attached
+  expect tree.attach("panel", parent: "door") fails :unknown_parent
+  expect tree.attach("panel", parent: "panel") fails :unknown_parent
+  expect tree.level("panel") fails :unknown_component
+  expect tree.set_desired("panel", :off) fails :unknown_component
+  expect tree.set_desired("window", :at(:visible)) fails :unknown_stage
+}

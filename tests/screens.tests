@@ -1,0 +1,37 @@
+// Helpers for the example tests, which all use a tree of screens.
+import lifecycle { Step, Tree }
+
+pub type Stage = created | visible | active
+pub type Screens = Tree<Text, Stage>
+
+pub fn describe(steps: [Step<Text, Stage>]) -> Text {
+  steps.map(step => "{step.component} {step.direction} {step.stage}").join(", ")
+}
+
+// Completes steps until there are none left, and describes each batch.
+pub fn run(edit tree: Screens) -> List<Text> {
+  var batches = List<Text>()
+  loop {
+    steps = tree.next_steps()
+    if steps.is_empty() { return batches }
+    batches.push(describe(steps))
+    for step in steps { tree.complete(step) }
+  }
+}
+
+// Returns the next step, which has to be the only one.
+pub fn only_step(edit tree: Screens, expected: Str) -> Step<Text, Stage> {
+  steps = tree.next_steps()
+  expect describe(steps) == expected
+  steps[0]
+}
+
+// A window with a panel in it, both of them active.
+pub fn active_window() -> Screens {
+  var tree = Screens.new(Stage.all)
+  tree.attach("window")
+  tree.attach("panel", parent: "window")
+  for id in ["window", "panel"] { tree.set_desired(id, :at(:active)) }
+  _ = run(edit tree)
+  tree
+}
