@@ -1,0 +1,72 @@
+// A slow, plain version of the package, which works everything out afresh for each question.
+// A stage is its own number, counted from 1, and level 0 is off.
+import lifecycle { Direction, Refusal }
+
+pub type Id = Int where 0 <= it < 7
+
+pub data Action { id: Id, direction: Direction, stage: Int }
+
+pub data Component { parent: Id?, level: Int = 0, desired: Int = 0, running: Action? = none }
+
+pub data Model { top: Int, components: Map<Id, Component> = Map() }
+
+pub fn Model.attach(edit self, id: Id, parent: Id?) fails Refusal {
+  if @components.has(id) { fail :already_attached }
+  @check_parent(parent)
+  @components[id] = Component { parent }
+}
+
+pub fn Model.set_desired(edit self, id: Id, level: Int) fails Refusal {
+  @check_component(id)
+  if level > @top { fail :unknown_stage }
+  @components[id].desired = level
+}
+
+pub fn Model.next_steps(edit self) -> List<Action> {
+  actions = @components.keys().filter_map(id => @next_action(id))
+  for action in actions { @components[action.id].running = action }
+  actions
+}
+
+pub fn Model.complete(edit self, action: Action) {
+  edit component = @components[action.id]
+  component.running = none
+  component.level += if action.direction == :enter { 1 } else { -1 }
+}
+
+fn Model.check_component(self, id: Id) fails Refusal {
+  if not @components.has(id) { fail :unknown_component }
+}
+
+fn Model.check_parent(self, parent: Id?) fails Refusal {
+  id = parent else return
+  if not @components.has(id) { fail :unknown_parent }
+}
+
+pub fn Model.target(self, id: Id) -> Int {
+  component = @components[id]
+  var target = component.desired
+  if component.parent is some(parent) { target = min(target, @target(parent)) }
+  target
+}
+
+fn Model.next_action(self, id: Id) -> Action? {
+  component = @components[id]
+  level = component.level
+  if component.running is not none { return none }
+  if level < @target(id) and @supports(component.parent, level + 1) {
+    return Action { id, direction: :enter, stage: level + 1 }
+  }
+
+  is_needed = @components.any((_, child) => child.parent == id and child.touches(level))
+  if level > @target(id) and not is_needed { return Action { id, direction: :exit, stage: level } }
+  none
+}
+
+// Whether the parent is in a stage, and hasn't begun to leave it.
+fn Model.supports(self, parent: Id?, stage: Int) -> Bool {
+  component = @components[parent else return true]
+  component.level >= stage and component.running?.stage != stage
+}
+
+fn Component.touches(self, stage: Int) -> Bool { @level >= stage or @running?.stage == stage }

@@ -1,0 +1,133 @@
+// Makes random calls on a tree and on the model, with many steps running at once and reported in
+// any order. The two have to agree, and the steps that come out have to keep the rules.
+import lifecycle { Level, Refusal, Step, Tree }
+import random
+import ./model { Action, Id, Model }
+
+type Top = Int where 1 <= it <= 3
+type Height = Int where 0 <= it <= 3
+
+// A call that reports a step picks it by a number.
+type Call = attach(Id, Id?) | set_desired(Id, Height) | next_steps | complete(u8) | report_again(u8)
+
+type Trial {
+  tree: Tree<Id, Int>,
+  model: Model,
+  running: List<Step<Id, Int>> = [],
+  reported: List<Step<Id, Int>> = [],
+  // Which component has entered which stage and not left it, going by the reported steps alone.
+  entered: Set<(Id, Int)> = Set(),
+}
+
+fn Trial.new(top: Top) -> Trial {
+  Trial { tree: Tree<Id, Int>.new(List.filled_by(top, index => index + 1)), model: Model { top } }
+}
+
+fn Trial.make(edit self, call: Call) {
+  match call {
+    :attach(id, parent) =>
+      expect refusal(() => @tree.attach(id, parent)) == refusal(() => @model.attach(id, parent))
+    :set_desired(id, height) => expect refusal(() => @tree.set_desired(id, level_at(height)))
+      == refusal(() => @model.set_desired(id, height))
+    :next_steps => @start_steps()
+    :complete(pick) => if not @running.is_empty() { @complete(Int(pick) % @running.size) }
+    :report_again(pick) => if not @reported.is_empty() {
+      expect @tree.complete(@reported[Int(pick) % @reported.size]) fails :not_running
+    }
+  }
+
+  @check_levels()
+  @check_rules()
+}
+
+fn Trial.start_steps(edit self) {
+  steps = @tree.next_steps()
+  expect steps.map(action_of) == @model.next_steps()
+  for step in steps {
+    expect not @running.any(other => other.component == step.component)
+    expect @entered.has((step.component, step.stage)) == (step.direction == :exit)
+    @running.push(step)
+  }
+}
+
+fn Trial.complete(edit self, index: Int) {
+  step = @running.remove(index)
+  @tree.complete(step)
+  @model.complete(action_of(step))
+  match step.direction {
+    :enter => @entered.add((step.component, step.stage))
+    :exit => @entered.swap_remove((step.component, step.stage))
+  }
+
+  @reported.push(step)
+}
+
+fn Trial.check_levels(self) {
+  for id in 0..7 { expect @tree.has(id) == @model.components.has(id) }
+  for id, component in @model.components { expect @tree.level(id) == level_at(component.level) }
+}
+
+// Whatever is in a stage, even partly, has to have the stage below and its parent's to stand on.
+fn Trial.check_rules(self) {
+  stepping = @running.map(step => (step.component, step.stage))
+  firm = @entered.difference(Set.of(stepping))
+  touched = @entered.union(Set.of(stepping))
+  for (id, stage) in touched {
+    expect stage == 1 or firm.has((id, stage - 1))
+    if @model.components[id].parent is some(parent) { expect firm.has((parent, stage)) }
+  }
+}
+
+// Completes every step, and expects everything to have arrived.
+fn Trial.drain(edit self) {
+  @make(:next_steps)
+  while not @running.is_empty() {
+    @make(:complete(0))
+    @make(:next_steps)
+  }
+
+  for id, component in @model.components { expect component.level == @model.target(id) }
+}
+
+fn refusal(call: fn() fails Refusal) -> Refusal? {
+  call() catch reason { return reason }
+  none
+}
+
+fn level_at(height: Int) -> Level<Int> {
+  if height == 0 { :off } else { :at(height) }
+}
+
+fn action_of(step: Step<Id, Int>) -> Action {
+  Action { id: step.component, direction: step.direction, stage: step.stage }
+}
+
+// Favors progress and the top stage, since evenly drawn calls seldom get a deep tree off the
+// ground.
+fn random_call(edit rng: random.Rng, top: Top) -> Call {
+  id = Id(rng.below(7))
+  parent = Id.of(rng.below(8))
+  height = if rng.below(4) == 0 { Height(rng.below(top + 1)) } else { top }
+  pick = u8(rng.below(256))
+  match rng.below(100) {
+    0..=9 => :attach(id, parent)
+    10..=24 => :set_desired(id, height)
+    25..=26 => :report_again(pick)
+    27..=66 => :next_steps
+    else => :complete(pick)
+  }
+}
+
+test "any calls agree with the model and keep the rules" (top: Top, calls: List<Call>) {
+  var trial = Trial(top)
+  for call in calls { trial.make(call) }
+  trial.drain()
+}
+
+test "a long, busy run agrees with the model and keeps the rules" (top: Top, seed: u64) {
+  var trial = Trial(top), rng = random.new(seed)
+  for _ in 0..4 {
+    for _ in 0..100 { trial.make(random_call(edit rng, top)) }
+    trial.drain()
+  }
+}
