@@ -72,6 +72,16 @@ pub fn Tree.set_desired(edit self, id: Id, level: Level<Stage>) fails Refusal {
   @planner.set_desired(@serial_of(id), @height_of(level))
 }
 
+// Keeps a component, and so everything inside it, at or below a level. Their desired levels are
+// remembered, and apply again when the cap is raised.
+pub fn Tree.set_cap(edit self, id: Id, level: Level<Stage>) fails Refusal {
+  @planner.set_cap(@serial_of(id), @height_of(level))
+}
+
+pub fn Tree.remove_cap(edit self, id: Id) fails Refusal {
+  @planner.set_cap(@serial_of(id), @ladder.size)
+}
+
 // Returns the steps to perform now, which count as running from here on and aren't returned again.
 // None of them depends on another. Call this again after each change or report.
 pub fn Tree.next_steps(edit self) -> List<Step<Id, Stage>> {

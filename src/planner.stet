@@ -9,11 +9,15 @@ pub data Step { number: Int, serial: Serial, direction: Direction, height: Heigh
 
 pub data Plan {
   desired: Height = 0,
+  cap: Height,
   target: Height = 0,
   running: Step? = none,
   // The components whose targets depend on this one's.
   dependents: Set<Serial> = Set(),
 }
+
+// How high a component would go if no other were in its way.
+fn Plan.own_limit(self) -> Height { min(@desired, @cap) }
 
 pub type Planner {
   pub readonly positions: Positions,
@@ -32,13 +36,18 @@ pub fn Planner.attach(edit self, parent: Serial?) -> Serial {
   @attached_count += 1
   serial = @attached_count
   @positions.add(serial, parent)
-  @plans[serial] = Plan {}
+  @plans[serial] = Plan { cap: @positions.top }
   if parent is some(above) { @plans[above].dependents.add(serial) }
   serial
 }
 
 pub fn Planner.set_desired(edit self, serial: Serial, desired: Height) {
   @plans[serial].desired = desired
+  @reconsider(serial)
+}
+
+pub fn Planner.set_cap(edit self, serial: Serial, cap: Height) {
+  @plans[serial].cap = cap
   @reconsider(serial)
 }
 
@@ -108,7 +117,7 @@ fn Planner.mark_dependents(edit self, serial: Serial) {
 }
 
 fn Planner.target_of(self, serial: Serial) -> Height {
-  min(@plans[serial].desired, @limit_under(@positions.all[serial].parent))
+  min(@plans[serial].own_limit(), @limit_under(@positions.all[serial].parent))
 }
 
 fn Planner.limit_under(self, parent: Serial?) -> Height {

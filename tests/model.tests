@@ -6,7 +6,13 @@ pub type Id = Int where 0 <= it < 7
 
 pub data Action { id: Id, direction: Direction, stage: Int }
 
-pub data Component { parent: Id?, level: Int = 0, desired: Int = 0, running: Action? = none }
+pub data Component {
+  parent: Id?,
+  level: Int = 0,
+  desired: Int = 0,
+  cap: Int? = none,
+  running: Action? = none,
+}
 
 pub data Model { top: Int, components: Map<Id, Component> = Map() }
 
@@ -20,6 +26,12 @@ pub fn Model.set_desired(edit self, id: Id, level: Int) fails Refusal {
   @check_component(id)
   if level > @top { fail :unknown_stage }
   @components[id].desired = level
+}
+
+pub fn Model.set_cap(edit self, id: Id, cap: Int?) fails Refusal {
+  @check_component(id)
+  if cap is some(level) and level > @top { fail :unknown_stage }
+  @components[id].cap = cap
 }
 
 pub fn Model.next_steps(edit self) -> List<Action> {
@@ -46,6 +58,7 @@ fn Model.check_parent(self, parent: Id?) fails Refusal {
 pub fn Model.target(self, id: Id) -> Int {
   component = @components[id]
   var target = component.desired
+  if component.cap is some(cap) { target = min(target, cap) }
   if component.parent is some(parent) { target = min(target, @target(parent)) }
   target
 }

@@ -8,7 +8,14 @@ type Top = Int where 1 <= it <= 3
 type Height = Int where 0 <= it <= 3
 
 // A call that reports a step picks it by a number.
-type Call = attach(Id, Id?) | set_desired(Id, Height) | next_steps | complete(u8) | report_again(u8)
+type Call =
+  | attach(Id, Id?)
+  | set_desired(Id, Height)
+  | set_cap(Id, Height)
+  | remove_cap(Id)
+  | next_steps
+  | complete(u8)
+  | report_again(u8)
 
 type Trial {
   tree: Tree<Id, Int>,
@@ -29,6 +36,10 @@ fn Trial.make(edit self, call: Call) {
       expect refusal(() => @tree.attach(id, parent)) == refusal(() => @model.attach(id, parent))
     :set_desired(id, height) => expect refusal(() => @tree.set_desired(id, level_at(height)))
       == refusal(() => @model.set_desired(id, height))
+    :set_cap(id, height) => expect refusal(() => @tree.set_cap(id, level_at(height)))
+      == refusal(() => @model.set_cap(id, height))
+    :remove_cap(id) =>
+      expect refusal(() => @tree.remove_cap(id)) == refusal(() => @model.set_cap(id, none))
     :next_steps => @start_steps()
     :complete(pick) => if not @running.is_empty() { @complete(Int(pick) % @running.size) }
     :report_again(pick) => if not @reported.is_empty() {
@@ -113,7 +124,9 @@ fn random_call(edit rng: random.Rng, top: Top) -> Call {
     0..=9 => :attach(id, parent)
     10..=24 => :set_desired(id, height)
     25..=26 => :report_again(pick)
-    27..=66 => :next_steps
+    27..=29 => :set_cap(id, height)
+    30..=32 => :remove_cap(id)
+    33..=66 => :next_steps
     else => :complete(pick)
   }
 }
