@@ -11,7 +11,11 @@ import ./src/positions { Height, Serial }
 // A component at a stage is in every stage below it too. One that's off is in none.
 pub type Level<Stage> = off | at(Stage)
 
+// Either :enter or :exit.
 pub type Direction = positions.Direction
+
+// Either :completed or :failed.
+pub type Outcome = positions.Outcome
 
 // One component's entry into, or exit from, one stage. Keep it until you've reported how it ended,
 // to the tree that it came from.
@@ -20,6 +24,17 @@ pub type Step<Id, Stage> {
   pub readonly direction: Direction,
   pub readonly stage: Stage,
   planned: planner.Step,
+}
+
+// Where a component is, and what it's waiting for.
+pub data Status<Id, Stage> {
+  parent: Id?,
+  level: Level<Stage>,
+  // The level that it's heading for, given all that holds it down.
+  target: Level<Stage>,
+  running: Step<Id, Stage>?,
+  // A step that failed, and won't be handed out again until it's retried.
+  failed: Step<Id, Stage>?,
 }
 
 // Why a call was refused. A refused call changes nothing.
@@ -89,17 +104,35 @@ pub fn Tree.next_steps(edit self) -> List<Step<Id, Stage>> {
   planned.map(step => @named_step(step))
 }
 
-// Reports that a step has completed.
-pub fn Tree.complete(edit self, step: Step<Id, Stage>) fails Refusal {
+// Reports how a step ended. One that failed leaves its component where it was, and isn't handed
+// out again until you call retry, or the component takes a step the other way. After a failed exit
+// the component is still in that stage, so whatever needs it out of the way waits.
+pub fn Tree.report(edit self, step: Step<Id, Stage>, outcome: Outcome) fails Refusal {
   if not @planner.is_running(step.planned) { fail :not_running }
-  @planner.complete(step.planned)
+  @planner.finish(step.planned, outcome)
 }
+
+// Forgets a component's failed step, if it has one, so that it's handed out again if it's wanted.
+pub fn Tree.retry(edit self, id: Id) fails Refusal { @planner.retry(@serial_of(id)) }
 
 pub fn Tree.has(self, id: Id) -> Bool { @serials.has(id) }
 
 // Returns the level that a component's completed steps have brought it to.
 pub fn Tree.level(self, id: Id) -> Level<Stage> fails Refusal {
   @level_at(@planner.positions.all[@serial_of(id)].height)
+}
+
+pub fn Tree.status(self, id: Id) -> Status<Id, Stage> fails Refusal {
+  serial = @serial_of(id)
+  position = @planner.positions.all[serial]
+  plan = @planner.plans[serial]
+  Status {
+    parent: position.parent.map(parent => @ids[parent]),
+    level: @level_at(position.height),
+    target: @level_at(plan.target),
+    running: plan.running.map(step => @named_step(step)),
+    failed: plan.failed.map(step => @named_step(step)),
+  }
 }
 
 fn Tree.serial_of(self, id: Id) -> Serial fails Refusal {

@@ -12,12 +12,21 @@ pub data Plan {
   cap: Height,
   target: Height = 0,
   running: Step? = none,
+  // The last step to end, if it failed and hasn't been retried.
+  failed: Step? = none,
   // The components whose targets depend on this one's.
   dependents: Set<Serial> = Set(),
 }
 
 // How high a component would go if no other were in its way.
-fn Plan.own_limit(self) -> Height { min(@desired, @cap) }
+fn Plan.own_limit(self) -> Height {
+  wished = min(@desired, @cap)
+  if @failed is some(step) and step.direction == :enter {
+    min(wished, step.height - 1)
+  } else {
+    wished
+  }
+}
 
 pub type Planner {
   pub readonly positions: Positions,
@@ -51,6 +60,11 @@ pub fn Planner.set_cap(edit self, serial: Serial, cap: Height) {
   @reconsider(serial)
 }
 
+pub fn Planner.retry(edit self, serial: Serial) {
+  @plans[serial].failed = none
+  @reconsider(serial)
+}
+
 // Starts every step that's wanted and safe, in the order that the components were attached.
 pub fn Planner.next_steps(edit self) -> List<Step> {
   // Clearing the set would keep its memory, and make each later call pay for the largest batch.
@@ -69,6 +83,7 @@ fn Planner.start_step(edit self, serial: Serial) -> Step? {
   if height == target { return none }
 
   direction: Direction = if height < target { :enter } else { :exit }
+  if @plans[serial].failed?.direction == direction { return none }
   if not @positions.begin(serial, direction) { return none }
 
   @step_count += 1
@@ -82,12 +97,13 @@ pub fn Planner.is_running(self, step: Step) -> Bool {
   @plans.get(step.serial) is some(plan) and plan.running == step
 }
 
-pub fn Planner.complete(edit self, step: Step) {
+pub fn Planner.finish(edit self, step: Step, outcome: Outcome) {
   require @is_running(step)
 
   serial = step.serial
-  @positions.finish(serial, :completed)
+  @positions.finish(serial, outcome)
   @plans[serial].running = none
+  @plans[serial].failed = if outcome == :failed { step } else { none }
 
   // Ending up on the step's rung lets children follow, and ending up below it lets the parent down.
   if @positions.all[serial].height == step.height {

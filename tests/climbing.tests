@@ -34,7 +34,7 @@ test "a component finishes its running step before it turns round" {
   expect tree.next_steps().is_empty()
   expect tree.level("panel") == :at(:active)
 
-  tree.complete(step)
+  tree.report(step, :completed)
   expect run(edit tree) == ["panel enter active"]
 }
 
@@ -49,15 +49,15 @@ test "an old report isn't mistaken for a later attempt at the same step" {
   var tree = active_window()
   tree.set_desired("panel", :at(:visible))
   first = only_step(edit tree, "panel exit active")
-  tree.complete(first)
-  expect tree.complete(first) fails :not_running
+  tree.report(first, :completed)
+  expect tree.report(first, :completed) fails :not_running
 
   tree.set_desired("panel", :at(:active))
   _ = run(edit tree)
   tree.set_desired("panel", :at(:visible))
   second = only_step(edit tree, "panel exit active")
-  expect tree.complete(first) fails :not_running
-  tree.complete(second)
+  expect tree.report(first, :completed) fails :not_running
+  tree.report(second, :completed)
 }
 
 test "a ladder needs at least one stage, and none twice" {

@@ -1,6 +1,6 @@
 // A slow, plain version of the package, which works everything out afresh for each question.
 // A stage is its own number, counted from 1, and level 0 is off.
-import lifecycle { Direction, Refusal }
+import lifecycle { Direction, Outcome, Refusal }
 
 pub type Id = Int where 0 <= it < 7
 
@@ -12,6 +12,7 @@ pub data Component {
   desired: Int = 0,
   cap: Int? = none,
   running: Action? = none,
+  failed: Action? = none,
 }
 
 pub data Model { top: Int, components: Map<Id, Component> = Map() }
@@ -40,10 +41,21 @@ pub fn Model.next_steps(edit self) -> List<Action> {
   actions
 }
 
-pub fn Model.complete(edit self, action: Action) {
+pub fn Model.report(edit self, action: Action, outcome: Outcome) {
   edit component = @components[action.id]
   component.running = none
-  component.level += if action.direction == :enter { 1 } else { -1 }
+  match outcome {
+    :failed => component.failed = action
+    :completed => {
+      component.failed = none
+      component.level += if action.direction == :enter { 1 } else { -1 }
+    }
+  }
+}
+
+pub fn Model.retry(edit self, id: Id) fails Refusal {
+  @check_component(id)
+  @components[id].failed = none
 }
 
 fn Model.check_component(self, id: Id) fails Refusal {
@@ -59,6 +71,7 @@ pub fn Model.target(self, id: Id) -> Int {
   component = @components[id]
   var target = component.desired
   if component.cap is some(cap) { target = min(target, cap) }
+  if component.failed?.direction == :enter { target = min(target, component.level) }
   if component.parent is some(parent) { target = min(target, @target(parent)) }
   target
 }
@@ -71,6 +84,7 @@ fn Model.next_action(self, id: Id) -> Action? {
     return Action { id, direction: :enter, stage: level + 1 }
   }
 
+  if component.failed?.direction == :exit { return none }
   is_needed = @components.any((_, child) => child.parent == id and child.touches(level))
   if level > @target(id) and not is_needed { return Action { id, direction: :exit, stage: level } }
   none

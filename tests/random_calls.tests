@@ -1,6 +1,6 @@
 // Makes random calls on a tree and on the model, with many steps running at once and reported in
 // any order. The two have to agree, and the steps that come out have to keep the rules.
-import lifecycle { Level, Refusal, Step, Tree }
+import lifecycle { Level, Outcome, Refusal, Step, Tree }
 import random
 import ./model { Action, Id, Model }
 
@@ -14,7 +14,8 @@ type Call =
   | set_cap(Id, Height)
   | remove_cap(Id)
   | next_steps
-  | complete(u8)
+  | retry(Id)
+  | report(u8, Outcome)
   | report_again(u8)
 
 type Trial {
@@ -41,13 +42,16 @@ fn Trial.make(edit self, call: Call) {
     :remove_cap(id) =>
       expect refusal(() => @tree.remove_cap(id)) == refusal(() => @model.set_cap(id, none))
     :next_steps => @start_steps()
-    :complete(pick) => if not @running.is_empty() { @complete(Int(pick) % @running.size) }
+    :retry(id) => expect refusal(() => @tree.retry(id)) == refusal(() => @model.retry(id))
+    :report(pick, outcome) => if not @running.is_empty() {
+      @report(Int(pick) % @running.size, outcome)
+    }
     :report_again(pick) => if not @reported.is_empty() {
-      expect @tree.complete(@reported[Int(pick) % @reported.size]) fails :not_running
+      expect @tree.report(@reported[Int(pick) % @reported.size], :completed) fails :not_running
     }
   }
 
-  @check_levels()
+  @check_statuses()
   @check_rules()
 }
 
@@ -61,21 +65,28 @@ fn Trial.start_steps(edit self) {
   }
 }
 
-fn Trial.complete(edit self, index: Int) {
+fn Trial.report(edit self, index: Int, outcome: Outcome) {
   step = @running.remove(index)
-  @tree.complete(step)
-  @model.complete(action_of(step))
+  @tree.report(step, outcome)
+  @model.report(action_of(step), outcome)
+  @reported.push(step)
+  if outcome == :failed { return }
+
   match step.direction {
     :enter => @entered.add((step.component, step.stage))
     :exit => @entered.swap_remove((step.component, step.stage))
   }
-
-  @reported.push(step)
 }
 
-fn Trial.check_levels(self) {
+fn Trial.check_statuses(self) {
   for id in 0..7 { expect @tree.has(id) == @model.components.has(id) }
-  for id, component in @model.components { expect @tree.level(id) == level_at(component.level) }
+  for id, component in @model.components {
+    status = @tree.status(id)
+    expect @tree.level(id) == level_at(component.level) and status.level == @tree.level(id)
+    expect status.parent == component.parent and status.target == level_at(@model.target(id))
+    expect status.running.map(action_of) == component.running
+    expect status.failed.map(action_of) == component.failed
+  }
 }
 
 // Whatever is in a stage, even partly, has to have the stage below and its parent's to stand on.
@@ -89,11 +100,12 @@ fn Trial.check_rules(self) {
   }
 }
 
-// Completes every step, and expects everything to have arrived.
+// Retries and completes every step, and expects everything to have arrived.
 fn Trial.drain(edit self) {
+  for id in 0..7 { @make(:retry(id)) }
   @make(:next_steps)
   while not @running.is_empty() {
-    @make(:complete(0))
+    @make(:report(0, :completed))
     @make(:next_steps)
   }
 
@@ -126,8 +138,10 @@ fn random_call(edit rng: random.Rng, top: Top) -> Call {
     25..=26 => :report_again(pick)
     27..=29 => :set_cap(id, height)
     30..=32 => :remove_cap(id)
-    33..=66 => :next_steps
-    else => :complete(pick)
+    33..=36 => :retry(id)
+    37..=40 => :report(pick, :failed)
+    41..=66 => :next_steps
+    else => :report(pick, :completed)
   }
 }
 

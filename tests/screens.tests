@@ -15,7 +15,7 @@ pub fn run(edit tree: Screens) -> List<Text> {
     steps = tree.next_steps()
     if steps.is_empty() { return batches }
     batches.push(describe(steps))
-    for step in steps { tree.complete(step) }
+    for step in steps { tree.report(step, :completed) }
   }
 }
 

@@ -1,0 +1,49 @@
+import ./screens { active_window, only_step, run }
+
+test "a failed entry holds a component and its children down until it's retried" {
+  var tree = active_window()
+  tree.set_cap("window", :at(:visible))
+  _ = run(edit tree)
+  tree.remove_cap("window")
+  step = only_step(edit tree, "window enter active")
+  tree.report(step, :failed)
+  tree.set_desired("window", :at(:active))
+  expect run(edit tree).is_empty()
+  expect tree.status("window").failed == step
+  expect tree.status("panel").target == :at(:visible)
+
+  tree.retry("window")
+  expect run(edit tree) == ["window enter active", "panel enter active"]
+}
+
+test "a failed exit keeps the parent up until it's retried" {
+  var tree = active_window()
+  tree.set_desired("window", :at(:visible))
+  tree.report(only_step(edit tree, "panel exit active"), :failed)
+  expect run(edit tree).is_empty()
+  expect tree.level("window") == :at(:active)
+
+  tree.retry("panel")
+  expect run(edit tree) == ["panel exit active", "window exit active"]
+}
+
+test "a failure is forgotten once the component has gone the other way" {
+  var tree = active_window()
+  tree.set_desired("panel", :at(:visible))
+  _ = run(edit tree)
+  tree.set_desired("panel", :at(:active))
+  tree.report(only_step(edit tree, "panel enter active"), :failed)
+
+  tree.set_cap("panel", :at(:created))
+  expect run(edit tree) == ["panel exit visible"]
+  tree.remove_cap("panel")
+  expect run(edit tree) == ["panel enter visible", "panel enter active"]
+}
+
+test "a step that has failed can't be reported as completed" {
+  var tree = active_window()
+  tree.set_desired("panel", :off)
+  step = only_step(edit tree, "panel exit active")
+  tree.report(step, :failed)
+  expect tree.report(step, :completed) fails :not_running
+}
