@@ -73,16 +73,20 @@ pub fn Tree.new(ladder: [Stage]) -> Tree<Id, Stage> fails Refusal {
 }
 
 // Adds a component, which stays off until you set its desired level. With no parent it's a root,
-// and a tree can have any number of those.
-pub fn Tree.attach(edit self, id: Id, parent: Id? = none) fails Refusal {
+// and a tree can have any number of those. Siblings that name the same group are exclusive: only
+// one of them at a time reaches the top stage. Roots count as siblings.
+pub fn Tree.attach(edit self, id: Id, parent: Id? = none, group: Text? = none) fails Refusal {
   if @has(id) { fail :already_attached }
-  serial = @planner.attach(@parent_serial(parent))
+  serial = @planner.attach(@parent_serial(parent), group)
   @serials[id] = serial
   @ids[serial] = id
 }
 
 // Sets the level that a component heads for, as far as its parent allows. A step that's running
 // isn't interrupted: the component turns round once that has been reported.
+//
+// Among exclusive siblings, the top goes to the last to ask for it, so asking again takes it back.
+// One that's capped below the top, or has a failed entry, is passed over.
 pub fn Tree.set_desired(edit self, id: Id, level: Level<Stage>) fails Refusal {
   @planner.set_desired(@serial_of(id), @height_of(level))
 }

@@ -2,13 +2,16 @@
 //
 // Each component has a target, which is the height that it's heading for. A change only visits the
 // components that it could affect, so reporting one step doesn't cost a pass over the whole tree.
-import ./positions { Direction, Height, Outcome, Positions, Serial }
+import ./contenders { Contenders, Rank }
+import ./positions { Direction, Height, Outcome, Positions, Seat, Serial, Top }
 
 // The number tells this step from any other attempt at the same rung.
 pub data Step { number: Int, serial: Serial, direction: Direction, height: Height }
 
 pub data Plan {
   desired: Height = 0,
+  // When the desired height was last set, or 0 if it never was.
+  rank: Rank = 0,
   cap: Height,
   target: Height = 0,
   running: Step? = none,
@@ -31,38 +34,42 @@ fn Plan.own_limit(self) -> Height {
 pub type Planner {
   pub readonly positions: Positions,
   pub readonly plans: Map<Serial, Plan> = Map(),
+  contenders: Contenders = Contenders.new(),
   // The components whose plans may be out of date. It's empty between calls.
   stale: Deque<Serial> = Deque(),
   // The components that may have become ready for a step since the last were handed out.
   maybe_ready: Set<Serial> = Set(),
   attached_count: Int = 0,
+  wish_count: Int = 0,
   step_count: Int = 0,
 }
 
-pub fn Planner.new(top: Height) -> Planner { Planner { positions: Positions.new(top) } }
+pub fn Planner.new(top: Top) -> Planner { Planner { positions: Positions.new(top) } }
 
-pub fn Planner.attach(edit self, parent: Serial?) -> Serial {
+pub fn Planner.attach(edit self, parent: Serial?, group: Text?) -> Serial {
   @attached_count += 1
   serial = @attached_count
-  @positions.add(serial, parent)
+  @positions.add(serial, parent, group)
   @plans[serial] = Plan { cap: @positions.top }
   if parent is some(above) { @plans[above].dependents.add(serial) }
   serial
 }
 
 pub fn Planner.set_desired(edit self, serial: Serial, desired: Height) {
-  @plans[serial].desired = desired
-  @reconsider(serial)
+  @wish_count += 1
+  rank = @wish_count
+  @revise(serial, (edit plan) => {
+    plan.desired = desired
+    plan.rank = rank
+  })
 }
 
 pub fn Planner.set_cap(edit self, serial: Serial, cap: Height) {
-  @plans[serial].cap = cap
-  @reconsider(serial)
+  @revise(serial, (edit plan) => plan.cap = cap)
 }
 
 pub fn Planner.retry(edit self, serial: Serial) {
-  @plans[serial].failed = none
-  @reconsider(serial)
+  @revise(serial, (edit plan) => plan.failed = none)
 }
 
 // Starts every step that's wanted and safe, in the order that the components were attached.
@@ -102,8 +109,6 @@ pub fn Planner.finish(edit self, step: Step, outcome: Outcome) {
 
   serial = step.serial
   @positions.finish(serial, outcome)
-  @plans[serial].running = none
-  @plans[serial].failed = if outcome == :failed { step } else { none }
 
   // Ending up on the step's rung lets children follow, and ending up below it lets the parent down.
   if @positions.all[serial].height == step.height {
@@ -112,7 +117,36 @@ pub fn Planner.finish(edit self, step: Step, outcome: Outcome) {
     @stale.push_back(parent)
   }
 
+  @revise(serial, (edit plan) => {
+    plan.running = none
+    plan.failed = if outcome == :failed { step } else { none }
+  })
+}
+
+// Changes a component's plan, which may bring it into the contest for the top or take it out.
+fn Planner.revise(edit self, serial: Serial, change: fn(edit Plan)) {
+  @withdraw(serial)
+  change(edit @plans[serial])
+  @contend(serial)
   @reconsider(serial)
+}
+
+fn Planner.withdraw(edit self, serial: Serial) {
+  seat = @seat_of(serial) else return
+  @contenders.remove(seat, @plans[serial].rank)
+  @mark_favorite(seat)
+}
+
+fn Planner.contend(edit self, serial: Serial) {
+  if @plans[serial].own_limit() < @positions.top { return }
+  seat = @seat_of(serial) else return
+  @mark_favorite(seat)
+  @contenders.add(seat, @plans[serial].rank, serial)
+}
+
+fn Planner.seat_of(self, serial: Serial) -> Seat? {
+  position = @positions.all[serial]
+  (position.parent, try position.group)
 }
 
 // Brings a component's plan up to date, and then every plan that depends on it.
@@ -132,10 +166,22 @@ fn Planner.mark_dependents(edit self, serial: Serial) {
   for dependent in @plans[serial].dependents { @stale.push_back(dependent) }
 }
 
-fn Planner.target_of(self, serial: Serial) -> Height {
-  min(@plans[serial].own_limit(), @limit_under(@positions.all[serial].parent))
+// Only a seat's favorite can be waiting for it, so no other sibling has to hear of a change.
+fn Planner.mark_favorite(edit self, seat: Seat) {
+  if @contenders.favorite(seat) is some(favorite) { @stale.push_back(favorite) }
 }
 
-fn Planner.limit_under(self, parent: Serial?) -> Height {
-  if parent is some(above) { @plans[above].target } else { @positions.top }
+fn Planner.target_of(self, serial: Serial) -> Height {
+  min(@plans[serial].own_limit(), @limit_under(serial, @positions.all[serial].parent))
+}
+
+// How high a parent and its other children let a component go.
+fn Planner.limit_under(self, serial: Serial, parent: Serial?) -> Height {
+  limit = if parent is some(above) { @plans[above].target } else { @positions.top }
+  group = @positions.all[serial].group else return limit
+  if @contenders.favorite((parent, group)) == serial {
+    limit
+  } else {
+    min(limit, @positions.top - 1)
+  }
 }

@@ -9,11 +9,14 @@ pub type Serial = Int
 // How many stages a component is in. At 0 it's off the ladder, and at 1 it's in the first stage.
 pub type Height = Size
 
+// The height of the top stage.
+pub type Top = Height where it > 0
+
 pub type Direction = enter | exit
 pub type Outcome = completed | failed
 
 // A step that's running isn't counted in the height until it completes.
-pub data Position { parent: Serial?, height: Height = 0, running: Direction? = none }
+pub data Position { parent: Serial?, group: Text?, height: Height = 0, running: Direction? = none }
 
 // The stages that a component is sure to be in, however its running step ends.
 pub fn Position.lowest(self) -> Int {
@@ -30,12 +33,14 @@ type Rung = (Serial?, Int)
 
 fn Position.rung(self) -> Rung { (@parent, @highest()) }
 
-pub type Positions {
-  pub readonly top: Height,
-  pub readonly all: Map<Serial, Position>,
-  // Lets a parent see that its children have stepped down without visiting each of them.
-  children_on: Map<Rung, Int>,
+// The top stage, as one set of exclusive siblings shares it: their parent, and their group's name.
+pub type Seat = (Serial?, Text)
+
+fn Position.held_seat(self, top: Height) -> Seat? {
+  if @highest() == top { (@parent, try @group) } else { none }
 }
+
+pub type Positions { pub readonly top: Top, pub readonly all: Map<Serial, Position>, index: Index }
   // Nobody is, or is stepping, off either end of the ladder.
   claim every _, position in @all { 0 <= position.lowest() and position.highest() <= @top }
   // A child is never above its parent, however their running steps end.
@@ -44,25 +49,39 @@ pub type Positions {
       @all.get(serial) is some(parent) and child.highest() <= parent.lowest()
     }
   }
+  // No two exclusive siblings are at the top together, even partly.
+  claim every serial, position in @all {
+    every other, sibling in @all { other == serial or not clash(position, sibling, @top) }
+  }
+  // The index is never out of date.
+  claim every serial, position in @all {
+    if position.held_seat(@top) is some(seat) { @index.holders.get(seat) == serial }
+  }
+  claim every seat, serial in @index.holders {
+    @all.get(serial) is some(position) and position.held_seat(@top) == seat
+  }
   claim every rung: Rung {
-    (@children_on.get(rung) else 0) == @all.values().count(child => child.rung() == rung)
+    (@index.children_on.get(rung) else 0) == @all.values().count(child => child.rung() == rung)
   }
 
-pub fn Positions.new(top: Height) -> Positions {
+// Lets a component see that its children or its siblings have stepped down without visiting them.
+type Index { children_on: Map<Rung, Int> = Map(), holders: Map<Seat, Serial> = Map() }
+
+pub fn Positions.new(top: Top) -> Positions {
   claim result.top == top and result.all.is_empty()
 
-  Positions { top, all: Map(), children_on: Map() }
+  Positions { top, all: Map(), index: Index {} }
 }
 
 // Adds a component, off the ladder.
-pub fn Positions.add(edit self, serial: Serial, parent: Serial?) {
+pub fn Positions.add(edit self, serial: Serial, parent: Serial?, group: Text?) {
   require not @all.has(serial)
   require if parent is some(known) { @all.has(known) }
-  claim @all.get(serial) == Position { parent }
+  claim @all.get(serial) == Position { parent, group }
   claim @changed_only(serial, old self)
 
-  position = Position { parent }
-  count_in(edit @children_on, position)
+  position = Position { parent, group }
+  @index.add(serial, position, @top)
   @all[serial] = position
 }
 
@@ -77,13 +96,14 @@ pub fn Positions.begin(edit self, serial: Serial, direction: Direction) -> Bool 
 
   position = @all[serial]
   if position.running is not none { return false }
+  stepping = Position { ..position, running: direction }
   is_safe = match direction {
-    :enter => @has_room(position.parent, position.height + 1)
+    :enter => @has_room(serial, stepping)
     :exit => position.height > 0 and not @has_child_at(serial, position.height)
   }
 
   if not is_safe { return false }
-  @put(serial, Position { ..position, running: direction })
+  @put(serial, stepping)
   true
 }
 
@@ -105,12 +125,17 @@ pub fn Positions.finish(edit self, serial: Serial, outcome: Outcome) {
   @put(serial, Position { ..position, height, running: none })
 }
 
-fn Positions.has_room(self, parent: Serial?, height: Int) -> Bool {
-  height <= if parent is some(serial) { @all[serial].lowest() } else { @top }
+// Whether a component's parent and siblings leave room for it in this position.
+fn Positions.has_room(self, serial: Serial, position: Position) -> Bool {
+  ceiling = if position.parent is some(parent) { @all[parent].lowest() } else { @top }
+  if position.highest() > ceiling { return false }
+  seat = position.held_seat(@top) else return true
+  holder = @index.holders.get(seat) else return true
+  holder == serial
 }
 
 fn Positions.has_child_at(self, serial: Serial, height: Height) -> Bool {
-  (@children_on.get((serial, height)) else 0) > 0
+  (@index.children_on.get((serial, height)) else 0) > 0
 }
 
 // Every change to a component goes through here, which keeps the index up to date.
@@ -118,21 +143,31 @@ fn Positions.put(edit self, serial: Serial, position: Position) {
   proved require @all.has(serial) and @fits(serial, position)
   claim @all.get(serial) == position and @changed_only(serial, old self)
 
-  count_out(edit @children_on, @all[serial])
-  count_in(edit @children_on, position)
+  @index.remove(@all[serial], @top)
+  @index.add(serial, position, @top)
   @all[serial] = position
 }
 
-fn count_in(edit children_on: Map<Rung, Int>, position: Position) {
-  children_on.increment(position.rung())
+fn Index.add(edit self, serial: Serial, position: Position, top: Top) {
+  @children_on.increment(position.rung())
+  if position.held_seat(top) is some(seat) { @holders[seat] = serial }
 }
 
-fn count_out(edit children_on: Map<Rung, Int>, position: Position) {
+fn Index.remove(edit self, position: Position, top: Top) {
   rung = position.rung()
-  if children_on[rung] == 1 { children_on.swap_remove(rung) } else { children_on[rung] -= 1 }
+  if @children_on[rung] == 1 { @children_on.swap_remove(rung) } else { @children_on[rung] -= 1 }
+  if position.held_seat(top) is some(seat) { @holders.swap_remove(seat) }
 }
 
 // The claims above are written in terms of these definitions, which don't use the index.
+
+pub spec fn clash(a: Position, b: Position, top: Top) -> Bool {
+  a.parent == b.parent
+    and a.group is not none
+    and a.group == b.group
+    and a.highest() == top
+    and b.highest() == top
+}
 
 // Whether the rules would still hold if the component took this position.
 pub spec fn Positions.fits(self, serial: Serial, position: Position) -> Bool {
@@ -141,6 +176,7 @@ pub spec fn Positions.fits(self, serial: Serial, position: Position) -> Bool {
     and (if position.parent is some(above) {
       above != serial and @all.get(above) is some(parent) and position.highest() <= parent.lowest()
     })
+    and (every other, sibling in @all { other == serial or not clash(position, sibling, @top) })
     and every _, child in @all {
       if child.parent == serial { child.highest() <= position.lowest() }
     }

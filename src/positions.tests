@@ -3,8 +3,8 @@ const panel = 2
 
 fn window_with_panel() -> Positions {
   var positions = Positions.new(1)
-  positions.add(window, none)
-  positions.add(panel, window)
+  positions.add(window, none, none)
+  positions.add(panel, window, none)
   positions
 }
 
@@ -48,5 +48,17 @@ test "a failed step leaves the component where it was" {
   var positions = window_with_panel()
   expect positions.begin(window, :enter)
   positions.finish(window, :failed)
-  expect positions.all[window] == Position { parent: none }
+  expect positions.all[window] == Position { parent: none, group: none }
+}
+
+test "an exclusive sibling enters the top only once the other has finished leaving it" {
+  var positions = Positions.new(1)
+  for serial in [window, panel] { positions.add(serial, none, "front") }
+  expect positions.begin(window, :enter)
+  expect not positions.begin(panel, :enter)
+  positions.finish(window, :completed)
+  expect positions.begin(window, :exit)
+  expect not positions.begin(panel, :enter)
+  positions.finish(window, :completed)
+  expect positions.begin(panel, :enter)
 }

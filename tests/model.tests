@@ -8,6 +8,7 @@ pub data Action { id: Id, direction: Direction, stage: Int }
 
 pub data Component {
   parent: Id?,
+  group: Text?,
   level: Int = 0,
   desired: Int = 0,
   cap: Int? = none,
@@ -15,18 +16,25 @@ pub data Component {
   failed: Action? = none,
 }
 
-pub data Model { top: Int, components: Map<Id, Component> = Map() }
+pub data Model {
+  top: Int,
+  components: Map<Id, Component> = Map(),
+  // Whose desired level was set, in order.
+  wishers: List<Id> = [],
+}
 
-pub fn Model.attach(edit self, id: Id, parent: Id?) fails Refusal {
+pub fn Model.attach(edit self, id: Id, parent: Id?, group: Text?) fails Refusal {
   if @components.has(id) { fail :already_attached }
   @check_parent(parent)
-  @components[id] = Component { parent }
+  @components[id] = Component { parent, group }
 }
 
 pub fn Model.set_desired(edit self, id: Id, level: Int) fails Refusal {
   @check_component(id)
   if level > @top { fail :unknown_stage }
   @components[id].desired = level
+  @wishers.retain(wisher => wisher != id)
+  @wishers.push(id)
 }
 
 pub fn Model.set_cap(edit self, id: Id, cap: Int?) fails Refusal {
@@ -67,11 +75,30 @@ fn Model.check_parent(self, parent: Id?) fails Refusal {
   if not @components.has(id) { fail :unknown_parent }
 }
 
+fn Component.would_reach(self) -> Int {
+  var level = @desired
+  if @cap is some(cap) { level = min(level, cap) }
+  if @failed?.direction == :enter { level = min(level, @level) }
+  level
+}
+
+fn Model.are_rivals(self, id: Id, other: Id) -> Bool {
+  (a, b) = (@components[id], @components[other])
+  id != other and a.group is not none and a.group == b.group and a.parent == b.parent
+}
+
+// Whether an exclusive sibling that could reach the top has asked for it since this one did.
+fn Model.is_outbid(self, id: Id) -> Bool {
+  asked = @wishers.find(id) else return false
+  @wishers[asked..].any(
+    other => @are_rivals(id, other) and @components[other].would_reach() == @top
+  )
+}
+
 pub fn Model.target(self, id: Id) -> Int {
   component = @components[id]
-  var target = component.desired
-  if component.cap is some(cap) { target = min(target, cap) }
-  if component.failed?.direction == :enter { target = min(target, component.level) }
+  var target = component.would_reach()
+  if @is_outbid(id) { target = min(target, @top - 1) }
   if component.parent is some(parent) { target = min(target, @target(parent)) }
   target
 }
@@ -80,9 +107,9 @@ fn Model.next_action(self, id: Id) -> Action? {
   component = @components[id]
   level = component.level
   if component.running is not none { return none }
-  if level < @target(id) and @supports(component.parent, level + 1) {
-    return Action { id, direction: :enter, stage: level + 1 }
-  }
+  is_top_taken = @components.any((other, rival) => @are_rivals(id, other) and rival.touches(@top))
+  has_room = @supports(component.parent, level + 1) and not (level + 1 == @top and is_top_taken)
+  if level < @target(id) and has_room { return Action { id, direction: :enter, stage: level + 1 } }
 
   if component.failed?.direction == :exit { return none }
   is_needed = @components.any((_, child) => child.parent == id and child.touches(level))

@@ -6,10 +6,11 @@ import ./model { Action, Id, Model }
 
 type Top = Int where 1 <= it <= 3
 type Height = Int where 0 <= it <= 3
+type Group = tabs | dialogs
 
 // A call that reports a step picks it by a number.
 type Call =
-  | attach(Id, Id?)
+  | attach(Id, Id?, Group?)
   | set_desired(Id, Height)
   | set_cap(Id, Height)
   | remove_cap(Id)
@@ -33,8 +34,11 @@ fn Trial.new(top: Top) -> Trial {
 
 fn Trial.make(edit self, call: Call) {
   match call {
-    :attach(id, parent) =>
-      expect refusal(() => @tree.attach(id, parent)) == refusal(() => @model.attach(id, parent))
+    :attach(id, parent, group) => {
+      name: Text? = group?.name
+      expect refusal(() => @tree.attach(id, parent, name))
+        == refusal(() => @model.attach(id, parent, name))
+    }
     :set_desired(id, height) => expect refusal(() => @tree.set_desired(id, level_at(height)))
       == refusal(() => @model.set_desired(id, height))
     :set_cap(id, height) => expect refusal(() => @tree.set_cap(id, level_at(height)))
@@ -98,6 +102,15 @@ fn Trial.check_rules(self) {
     expect stage == 1 or firm.has((id, stage - 1))
     if @model.components[id].parent is some(parent) { expect firm.has((parent, stage)) }
   }
+
+  // Nor may two exclusive siblings be in the top stage together.
+  var seats = Set<(Id?, Text)>()
+  for id, component in @model.components {
+    if component.group is some(group) and touched.has((id, @model.top)) {
+      expect not seats.has((component.parent, group))
+      seats.add((component.parent, group))
+    }
+  }
 }
 
 // Retries and completes every step, and expects everything to have arrived.
@@ -133,7 +146,9 @@ fn random_call(edit rng: random.Rng, top: Top) -> Call {
   height = if rng.below(4) == 0 { Height(rng.below(top + 1)) } else { top }
   pick = u8(rng.below(256))
   match rng.below(100) {
-    0..=9 => :attach(id, parent)
+    0..=3 => :attach(id, parent, none)
+    4..=8 => :attach(id, parent, :tabs)
+    9 => :attach(id, parent, :dialogs)
     10..=24 => :set_desired(id, height)
     25..=26 => :report_again(pick)
     27..=29 => :set_cap(id, height)

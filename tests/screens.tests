@@ -35,3 +35,14 @@ pub fn active_window() -> Screens {
   _ = run(edit tree)
   tree
 }
+
+// An active window with three exclusive tabs. The inbox is active, and the others are visible.
+pub fn tabbed_window() -> Screens {
+  var tree = Screens.new(Stage.all)
+  tree.attach("window")
+  for id in ["inbox", "drafts", "sent"] { tree.attach(id, parent: "window", group: "tabs") }
+  for id in ["window", "inbox"] { tree.set_desired(id, :at(:active)) }
+  for id in ["drafts", "sent"] { tree.set_desired(id, :at(:visible)) }
+  _ = run(edit tree)
+  tree
+}
