@@ -29,6 +29,8 @@ pub type Step<Id, Stage> {
 // Where a component is, and what it's waiting for.
 pub data Status<Id, Stage> {
   parent: Id?,
+  // Whether it's still waiting to move from that parent to another.
+  is_moving: Bool,
   level: Level<Stage>,
   // The level that it's heading for, given all that holds it down.
   target: Level<Stage>,
@@ -45,6 +47,7 @@ pub table Refusal   | message: Str {
   unknown_component | "the component isn't attached"
   unknown_parent    | "the parent isn't attached"
   already_attached  | "a component with that id is already attached"
+  cycle             | "the new parent is the component itself, is inside it, or is moving in or out of it"
   not_running       | "the step isn't running, so it may have been reported already"
 }
 
@@ -101,6 +104,19 @@ pub fn Tree.remove_cap(edit self, id: Id) fails Refusal {
   @planner.set_cap(@serial_of(id), @ladder.size)
 }
 
+// Moves a component, with everything inside it, to another parent, or with none makes it a root. It
+// keeps its desired level, its cap and its group, and comes down only as far as it has to.
+//
+// The move happens as soon as there's room, which may be at once. Until then the component stays
+// with its old parent, and heads no higher than both parents allow. A second move replaces the
+// first.
+pub fn Tree.move(edit self, id: Id, parent: Id?) fails Refusal {
+  serial = @serial_of(id)
+  destination = @parent_serial(parent)
+  if destination is some(above) and @planner.is_within(above, serial) { fail :cycle }
+  @planner.move(serial, destination)
+}
+
 // Returns the steps to perform now, which count as running from here on and aren't returned again.
 // None of them depends on another. Call this again after each change or report.
 pub fn Tree.next_steps(edit self) -> List<Step<Id, Stage>> {
@@ -132,6 +148,7 @@ pub fn Tree.status(self, id: Id) -> Status<Id, Stage> fails Refusal {
   plan = @planner.plans[serial]
   Status {
     parent: position.parent.map(parent => @ids[parent]),
+    is_moving: plan.move is not none,
     level: @level_at(position.height),
     target: @level_at(plan.target),
     running: plan.running.map(step => @named_step(step)),

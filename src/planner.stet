@@ -8,6 +8,9 @@ import ./positions { Direction, Height, Outcome, Positions, Seat, Serial, Top }
 // The number tells this step from any other attempt at the same rung.
 pub data Step { number: Int, serial: Serial, direction: Direction, height: Height }
 
+// A move that's waiting for room under its new parent. With none, the component becomes a root.
+pub data Move { to: Serial? }
+
 pub data Plan {
   desired: Height = 0,
   // When the desired height was last set, or 0 if it never was.
@@ -17,7 +20,8 @@ pub data Plan {
   running: Step? = none,
   // The last step to end, if it failed and hasn't been retried.
   failed: Step? = none,
-  // The components whose targets depend on this one's.
+  move: Move? = none,
+  // Its children, and the components that are moving to it. These links never form a cycle.
   dependents: Set<Serial> = Set(),
 }
 
@@ -70,6 +74,40 @@ pub fn Planner.set_cap(edit self, serial: Serial, cap: Height) {
 
 pub fn Planner.retry(edit self, serial: Serial) {
   @revise(serial, (edit plan) => plan.failed = none)
+}
+
+// Whether a component is another, or is inside it, counting both parents of any that's moving.
+pub fn Planner.is_within(self, inner: Serial, outer: Serial) -> Bool {
+  var pending: List<Serial> = [inner], seen = Set<Serial>()
+  while pending.pop() is some(serial) {
+    if serial == outer { return true }
+    if seen.has(serial) { continue }
+    seen.add(serial)
+    for parent in @parents_of(serial) {
+      if parent is some(above) { pending.push(above) }
+    }
+  }
+
+  false
+}
+
+// Replaces any move that's waiting. The new parent mustn't be within the component.
+pub fn Planner.move(edit self, serial: Serial, parent: Serial?) {
+  @cancel_move(serial)
+  if parent != @positions.all[serial].parent {
+    @withdraw(serial)
+    @plans[serial].move = Move { to: parent }
+    if parent is some(above) { @plans[above].dependents.add(serial) }
+    @contend(serial)
+  }
+
+  @reconsider(serial)
+}
+
+fn Planner.cancel_move(edit self, serial: Serial) {
+  move = @plans[serial].move.take() else return
+  @withdraw_under(serial, move.to)
+  if move.to is some(parent) { @plans[parent].dependents.swap_remove(serial) }
 }
 
 // Starts every step that's wanted and safe, in the order that the components were attached.
@@ -132,27 +170,46 @@ fn Planner.revise(edit self, serial: Serial, change: fn(edit Plan)) {
 }
 
 fn Planner.withdraw(edit self, serial: Serial) {
-  seat = @seat_of(serial) else return
+  for parent in @parents_of(serial) { @withdraw_under(serial, parent) }
+}
+
+fn Planner.withdraw_under(edit self, serial: Serial, parent: Serial?) {
+  seat = @seat_under(serial, parent) else return
   @contenders.remove(seat, @plans[serial].rank)
   @mark_favorite(seat)
 }
 
 fn Planner.contend(edit self, serial: Serial) {
   if @plans[serial].own_limit() < @positions.top { return }
-  seat = @seat_of(serial) else return
-  @mark_favorite(seat)
-  @contenders.add(seat, @plans[serial].rank, serial)
+  for parent in @parents_of(serial) {
+    seat = @seat_under(serial, parent) else return
+    @mark_favorite(seat)
+    @contenders.add(seat, @plans[serial].rank, serial)
+  }
 }
 
-fn Planner.seat_of(self, serial: Serial) -> Seat? {
-  position = @positions.all[serial]
-  (position.parent, try position.group)
+// A moving component is bound by both parents, and contends under both. If it ignored the old one,
+// it could hold the top there while it waits for a new parent that's waiting for the same seat.
+fn Planner.parents_of(self, serial: Serial) -> List<Serial?> {
+  parent = @positions.all[serial].parent
+  if @plans[serial].move is some(move) { [parent, move.to] } else { [parent] }
+}
+
+fn Planner.seat_under(self, serial: Serial, parent: Serial?) -> Seat? {
+  (parent, try @positions.all[serial].group)
+}
+
+// Whether the top is left to this component by the exclusive siblings that it has under a parent.
+fn Planner.is_favored_under(self, serial: Serial, parent: Serial?) -> Bool {
+  seat = @seat_under(serial, parent) else return true
+  @contenders.favorite(seat) == serial
 }
 
 // Brings a component's plan up to date, and then every plan that depends on it.
 fn Planner.reconsider(edit self, changed: Serial) {
   @stale.push_back(changed)
   while @stale.pop_front() is some(serial) {
+    @try_move(serial)
     @maybe_ready.add(serial)
     target = @target_of(serial)
     if target != @plans[serial].target {
@@ -172,16 +229,28 @@ fn Planner.mark_favorite(edit self, seat: Seat) {
 }
 
 fn Planner.target_of(self, serial: Serial) -> Height {
-  min(@plans[serial].own_limit(), @limit_under(serial, @positions.all[serial].parent))
+  var target = @plans[serial].own_limit()
+  for parent in @parents_of(serial) {
+    if parent is some(above) { target = min(target, @plans[above].target) }
+    if not @is_favored_under(serial, parent) { target = min(target, @positions.top - 1) }
+  }
+
+  target
 }
 
-// How high a parent and its other children let a component go.
-fn Planner.limit_under(self, serial: Serial, parent: Serial?) -> Height {
-  limit = if parent is some(above) { @plans[above].target } else { @positions.top }
-  group = @positions.all[serial].group else return limit
-  if @contenders.favorite((parent, group)) == serial {
-    limit
-  } else {
-    min(limit, @positions.top - 1)
+// Carries out a component's move, if it has one and there's room under the new parent by now.
+fn Planner.try_move(edit self, serial: Serial) {
+  move = @plans[serial].move else return
+  position = @positions.all[serial]
+
+  // A seat that's free is being kept for its favorite.
+  if position.highest() == @positions.top and not @is_favored_under(serial, move.to) { return }
+  if not @positions.reparent(serial, move.to) { return }
+
+  @plans[serial].move = none
+  @withdraw_under(serial, position.parent)
+  if position.parent is some(parent) {
+    @plans[parent].dependents.swap_remove(serial)
+    @stale.push_back(parent)
   }
 }

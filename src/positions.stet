@@ -125,6 +125,22 @@ pub fn Positions.finish(edit self, serial: Serial, outcome: Outcome) {
   @put(serial, Position { ..position, height, running: none })
 }
 
+// Gives a component another parent if that's safe, and returns whether it did. It keeps its height.
+pub fn Positions.reparent(edit self, serial: Serial, parent: Serial?) -> Bool {
+  require @all.has(serial)
+  require if parent is some(known) { known != serial and @all.has(known) }
+  spec before = old @all[serial]
+
+  claim result == (old self).fits(serial, Position { ..before, parent })
+  claim @all.get(serial) == if result { Position { ..before, parent } } else { before }
+  claim @changed_only(serial, old self)
+
+  moved = Position { ..@all[serial], parent }
+  if not @has_room(serial, moved) { return false }
+  @put(serial, moved)
+  true
+}
+
 // Whether a component's parent and siblings leave room for it in this position.
 fn Positions.has_room(self, serial: Serial, position: Position) -> Bool {
   ceiling = if position.parent is some(parent) { @all[parent].lowest() } else { @top }

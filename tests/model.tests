@@ -8,6 +8,8 @@ pub data Action { id: Id, direction: Direction, stage: Int }
 
 pub data Component {
   parent: Id?,
+  // The parent that it was last given, which differs from the one it has while it's moving.
+  destination: Id?,
   group: Text?,
   level: Int = 0,
   desired: Int = 0,
@@ -26,7 +28,7 @@ pub data Model {
 pub fn Model.attach(edit self, id: Id, parent: Id?, group: Text?) fails Refusal {
   if @components.has(id) { fail :already_attached }
   @check_parent(parent)
-  @components[id] = Component { parent, group }
+  @components[id] = Component { parent, destination: parent, group }
 }
 
 pub fn Model.set_desired(edit self, id: Id, level: Int) fails Refusal {
@@ -41,6 +43,20 @@ pub fn Model.set_cap(edit self, id: Id, cap: Int?) fails Refusal {
   @check_component(id)
   if cap is some(level) and level > @top { fail :unknown_stage }
   @components[id].cap = cap
+}
+
+pub fn Model.move(edit self, id: Id, parent: Id?) fails Refusal {
+  @check_component(id)
+  @check_parent(parent)
+  if @is_within(parent, id) { fail :cycle }
+  @components[id].destination = parent
+}
+
+// Does what takes no step. This has to follow every change.
+pub fn Model.settle(edit self) {
+  while @components.keys().first_where(id => @can_move(id)) is some(id) {
+    @components[id].parent = @components[id].destination
+  }
 }
 
 pub fn Model.next_steps(edit self) -> List<Action> {
@@ -75,6 +91,24 @@ fn Model.check_parent(self, parent: Id?) fails Refusal {
   if not @components.has(id) { fail :unknown_parent }
 }
 
+fn Model.is_within(self, inner: Id?, outer: Id) -> Bool {
+  id = inner else return false
+  id == outer or @components[id].parents().any(parent => @is_within(parent, outer))
+}
+
+fn Model.can_move(self, id: Id) -> Bool {
+  component = @components[id]
+  if component.destination == component.parent { return false }
+  for stage in 1..=@top {
+    if component.touches(stage) and not @has_room(id, component.destination, stage) { return false }
+  }
+
+  if component.group is none or not component.touches(@top) { return true }
+  component.would_reach() == @top and not @is_outbid(id, component.destination)
+}
+
+fn Component.parents(self) -> List<Id?> { [@parent, @destination] }
+
 fn Component.would_reach(self) -> Int {
   var level = @desired
   if @cap is some(cap) { level = min(level, cap) }
@@ -82,24 +116,29 @@ fn Component.would_reach(self) -> Int {
   level
 }
 
-fn Model.are_rivals(self, id: Id, other: Id) -> Bool {
+fn Model.share_group(self, id: Id, other: Id) -> Bool {
   (a, b) = (@components[id], @components[other])
-  id != other and a.group is not none and a.group == b.group and a.parent == b.parent
+  id != other and a.group is not none and a.group == b.group
 }
 
 // Whether an exclusive sibling that could reach the top has asked for it since this one did.
-fn Model.is_outbid(self, id: Id) -> Bool {
+fn Model.is_outbid(self, id: Id, parent: Id?) -> Bool {
   asked = @wishers.find(id) else return false
   @wishers[asked..].any(
-    other => @are_rivals(id, other) and @components[other].would_reach() == @top
+    other => @share_group(id, other)
+      and @components[other].parents().has(parent)
+      and @components[other].would_reach() == @top
   )
 }
 
 pub fn Model.target(self, id: Id) -> Int {
   component = @components[id]
   var target = component.would_reach()
-  if @is_outbid(id) { target = min(target, @top - 1) }
-  if component.parent is some(parent) { target = min(target, @target(parent)) }
+  for parent in component.parents() {
+    if @is_outbid(id, parent) { target = min(target, @top - 1) }
+    if parent is some(above) { target = min(target, @target(above)) }
+  }
+
   target
 }
 
@@ -107,14 +146,21 @@ fn Model.next_action(self, id: Id) -> Action? {
   component = @components[id]
   level = component.level
   if component.running is not none { return none }
-  is_top_taken = @components.any((other, rival) => @are_rivals(id, other) and rival.touches(@top))
-  has_room = @supports(component.parent, level + 1) and not (level + 1 == @top and is_top_taken)
-  if level < @target(id) and has_room { return Action { id, direction: :enter, stage: level + 1 } }
+  if level < @target(id) and @has_room(id, component.parent, level + 1) {
+    return Action { id, direction: :enter, stage: level + 1 }
+  }
 
   if component.failed?.direction == :exit { return none }
   is_needed = @components.any((_, child) => child.parent == id and child.touches(level))
   if level > @target(id) and not is_needed { return Action { id, direction: :exit, stage: level } }
   none
+}
+
+fn Model.has_room(self, id: Id, parent: Id?, stage: Int) -> Bool {
+  is_top_taken = @components.any(
+    (other, rival) => @share_group(id, other) and rival.parent == parent and rival.touches(@top)
+  )
+  @supports(parent, stage) and not (stage == @top and is_top_taken)
 }
 
 // Whether the parent is in a stage, and hasn't begun to leave it.

@@ -14,6 +14,7 @@ type Call =
   | set_desired(Id, Height)
   | set_cap(Id, Height)
   | remove_cap(Id)
+  | move(Id, Id?)
   | next_steps
   | retry(Id)
   | report(u8, Outcome)
@@ -45,6 +46,8 @@ fn Trial.make(edit self, call: Call) {
       == refusal(() => @model.set_cap(id, height))
     :remove_cap(id) =>
       expect refusal(() => @tree.remove_cap(id)) == refusal(() => @model.set_cap(id, none))
+    :move(id, parent) =>
+      expect refusal(() => @tree.move(id, parent)) == refusal(() => @model.move(id, parent))
     :next_steps => @start_steps()
     :retry(id) => expect refusal(() => @tree.retry(id)) == refusal(() => @model.retry(id))
     :report(pick, outcome) => if not @running.is_empty() {
@@ -55,6 +58,7 @@ fn Trial.make(edit self, call: Call) {
     }
   }
 
+  @model.settle()
   @check_statuses()
   @check_rules()
 }
@@ -88,6 +92,7 @@ fn Trial.check_statuses(self) {
     status = @tree.status(id)
     expect @tree.level(id) == level_at(component.level) and status.level == @tree.level(id)
     expect status.parent == component.parent and status.target == level_at(@model.target(id))
+    expect status.is_moving == (component.destination != component.parent)
     expect status.running.map(action_of) == component.running
     expect status.failed.map(action_of) == component.failed
   }
@@ -122,7 +127,9 @@ fn Trial.drain(edit self) {
     @make(:next_steps)
   }
 
-  for id, component in @model.components { expect component.level == @model.target(id) }
+  for id, component in @model.components {
+    expect component.level == @model.target(id) and component.parent == component.destination
+  }
 }
 
 fn refusal(call: fn() fails Refusal) -> Refusal? {
@@ -155,7 +162,8 @@ fn random_call(edit rng: random.Rng, top: Top) -> Call {
     30..=32 => :remove_cap(id)
     33..=36 => :retry(id)
     37..=40 => :report(pick, :failed)
-    41..=66 => :next_steps
+    41..=48 => :move(id, parent)
+    49..=70 => :next_steps
     else => :report(pick, :completed)
   }
 }

@@ -1,0 +1,81 @@
+import ./screens { active_window, only_step, run, tabbed_window }
+
+test "a move to a parent that's high enough takes no steps" {
+  var tree = tabbed_window()
+  tree.move("sent", "inbox")
+  expect tree.status("sent").parent == "inbox"
+  tree.move("inbox", none)
+  expect tree.status("inbox").parent is none
+  expect run(edit tree).is_empty()
+}
+
+test "a component comes down to its new parent's level before it moves, children first" {
+  var tree = active_window()
+  tree.attach("tray")
+  tree.set_desired("tray", :at(:visible))
+  _ = run(edit tree)
+
+  tree.move("window", "tray")
+  tree.report(only_step(edit tree, "panel exit active"), :completed)
+  step = only_step(edit tree, "window exit active")
+  expect tree.status("window").is_moving and tree.status("window").parent is none
+  tree.report(step, :completed)
+  expect not tree.status("window").is_moving and tree.status("window").parent == "tray"
+  expect run(edit tree).is_empty()
+}
+
+test "a component keeps its stages while its new parent climbs" {
+  var tree = active_window()
+  tree.attach("popup")
+  tree.set_desired("popup", :at(:active))
+  tree.move("panel", "popup")
+  expect run(edit tree) == ["popup enter created", "popup enter visible", "popup enter active"]
+  expect tree.status("panel").parent == "popup"
+}
+
+test "moving back cancels a move that's waiting" {
+  var tree = active_window()
+  tree.attach("tray")
+  tree.move("panel", "tray")
+  step = only_step(edit tree, "panel exit active")
+  tree.move("panel", "window")
+  tree.report(step, :completed)
+  expect run(edit tree) == ["panel enter active"]
+}
+
+test "a component can follow the top from one tab to the next" {
+  var tree = tabbed_window()
+  tree.attach("player", parent: "inbox")
+  tree.set_desired("player", :at(:active))
+  _ = run(edit tree)
+
+  tree.set_desired("drafts", :at(:active))
+  tree.move("player", "drafts")
+  expect run(edit tree)
+    == ["player exit active", "inbox exit active", "drafts enter active", "player enter active"]
+}
+
+test "an active tab that moves in waits for the one that's there to step down" {
+  var tree = tabbed_window()
+  tree.attach("search", group: "tabs")
+  tree.set_desired("search", :at(:active))
+  _ = run(edit tree)
+
+  tree.move("search", "window")
+  expect tree.status("search").is_moving
+  expect run(edit tree) == ["inbox exit active"]
+  expect tree.status("search").parent == "window"
+}
+
+test "a move that could put a component inside itself is refused" {
+  var tree = active_window()
+  expect tree.move("window", each("window", "panel")) fails :cycle
+
+  tree.attach("tray")
+  tree.move("panel", "tray")
+  expect tree.move("tray", "panel") fails :cycle
+  expect tree.move("window", "panel") fails :cycle
+
+  _ = run(edit tree)
+  tree.move("window", "panel")
+}
