@@ -31,6 +31,7 @@ pub data Status<Id, Stage> {
   parent: Id?,
   // Whether it's still waiting to move from that parent to another.
   is_moving: Bool,
+  is_detaching: Bool,
   level: Level<Stage>,
   // The level that it's heading for, given all that holds it down.
   target: Level<Stage>,
@@ -48,6 +49,8 @@ pub table Refusal   | message: Str {
   unknown_parent    | "the parent isn't attached"
   already_attached  | "a component with that id is already attached"
   cycle             | "the new parent is the component itself, is inside it, or is moving in or out of it"
+  detaching         | "the component is being detached"
+  parent_detaching  | "the parent is being detached"
   not_running       | "the step isn't running, so it may have been reported already"
 }
 
@@ -91,17 +94,17 @@ pub fn Tree.attach(edit self, id: Id, parent: Id? = none, group: Text? = none) f
 // Among exclusive siblings, the top goes to the last to ask for it, so asking again takes it back.
 // One that's capped below the top, or has a failed entry, is passed over.
 pub fn Tree.set_desired(edit self, id: Id, level: Level<Stage>) fails Refusal {
-  @planner.set_desired(@serial_of(id), @height_of(level))
+  @planner.set_desired(@staying_serial(id), @height_of(level))
 }
 
 // Keeps a component, and so everything inside it, at or below a level. Their desired levels are
 // remembered, and apply again when the cap is raised.
 pub fn Tree.set_cap(edit self, id: Id, level: Level<Stage>) fails Refusal {
-  @planner.set_cap(@serial_of(id), @height_of(level))
+  @planner.set_cap(@staying_serial(id), @height_of(level))
 }
 
 pub fn Tree.remove_cap(edit self, id: Id) fails Refusal {
-  @planner.set_cap(@serial_of(id), @ladder.size)
+  @planner.set_cap(@staying_serial(id), @ladder.size)
 }
 
 // Moves a component, with everything inside it, to another parent, or with none makes it a root. It
@@ -111,10 +114,19 @@ pub fn Tree.remove_cap(edit self, id: Id) fails Refusal {
 // with its old parent, and heads no higher than both parents allow. A second move replaces the
 // first.
 pub fn Tree.move(edit self, id: Id, parent: Id?) fails Refusal {
-  serial = @serial_of(id)
+  serial = @staying_serial(id)
   destination = @parent_serial(parent)
   if destination is some(above) and @planner.is_within(above, serial) { fail :cycle }
   @planner.move(serial, destination)
+}
+
+// Brings a component and everything inside it down and off the ladder, and then forgets them. This
+// can't be undone, so for a component that may come back, set its desired level to off instead.
+//
+// Returns the components that are gone at once, children first. The rest are returned by report.
+pub fn Tree.detach(edit self, id: Id) -> ignorable List<Id> fails Refusal {
+  @planner.detach(@staying_serial(id))
+  @forget_removed()
 }
 
 // Returns the steps to perform now, which count as running from here on and aren't returned again.
@@ -127,9 +139,13 @@ pub fn Tree.next_steps(edit self) -> List<Step<Id, Stage>> {
 // Reports how a step ended. One that failed leaves its component where it was, and isn't handed
 // out again until you call retry, or the component takes a step the other way. After a failed exit
 // the component is still in that stage, so whatever needs it out of the way waits.
-pub fn Tree.report(edit self, step: Step<Id, Stage>, outcome: Outcome) fails Refusal {
+//
+// Returns the detached components that are gone now, children first. Their ids can be used again.
+pub fn Tree.report(edit self, step: Step<Id, Stage>, outcome: Outcome) -> ignorable List<Id>
+    fails Refusal {
   if not @planner.is_running(step.planned) { fail :not_running }
   @planner.finish(step.planned, outcome)
+  @forget_removed()
 }
 
 // Forgets a component's failed step, if it has one, so that it's handed out again if it's wanted.
@@ -149,6 +165,7 @@ pub fn Tree.status(self, id: Id) -> Status<Id, Stage> fails Refusal {
   Status {
     parent: position.parent.map(parent => @ids[parent]),
     is_moving: plan.move is not none,
+    is_detaching: plan.is_detaching,
     level: @level_at(position.height),
     target: @level_at(plan.target),
     running: plan.running.map(step => @named_step(step)),
@@ -160,9 +177,29 @@ fn Tree.serial_of(self, id: Id) -> Serial fails Refusal {
   @serials.get(id) else fail :unknown_component
 }
 
+fn Tree.staying_serial(self, id: Id) -> Serial fails Refusal {
+  serial = @serial_of(id)
+  if @planner.plans[serial].is_detaching { fail :detaching }
+  serial
+}
+
 fn Tree.parent_serial(self, parent: Id?) -> Serial? fails Refusal {
   id = try parent
-  @serials.get(id) else fail :unknown_parent
+  serial = @serials.get(id) else fail :unknown_parent
+  if @planner.plans[serial].is_detaching { fail :parent_detaching }
+  serial
+}
+
+// Only a detach or a report can leave a detached component off the ladder with no children.
+fn Tree.forget_removed(edit self) -> List<Id> {
+  var gone = List<Id>()
+  for serial in @planner.take_removed() {
+    id = @ids.swap_remove(serial) else panic("every attached component has an id")
+    @serials.swap_remove(id)
+    gone.push(id)
+  }
+
+  gone
 }
 
 fn Tree.height_of(self, level: Level<Stage>) -> Height fails Refusal {

@@ -21,12 +21,14 @@ pub data Plan {
   // The last step to end, if it failed and hasn't been retried.
   failed: Step? = none,
   move: Move? = none,
+  is_detaching: Bool = false,
   // Its children, and the components that are moving to it. These links never form a cycle.
   dependents: Set<Serial> = Set(),
 }
 
 // How high a component would go if no other were in its way.
 fn Plan.own_limit(self) -> Height {
+  if @is_detaching { return 0 }
   wished = min(@desired, @cap)
   if @failed is some(step) and step.direction == :enter {
     min(wished, step.height - 1)
@@ -43,6 +45,7 @@ pub type Planner {
   stale: Deque<Serial> = Deque(),
   // The components that may have become ready for a step since the last were handed out.
   maybe_ready: Set<Serial> = Set(),
+  removed: List<Serial> = [],
   attached_count: Int = 0,
   wish_count: Int = 0,
   step_count: Int = 0,
@@ -109,6 +112,28 @@ fn Planner.cancel_move(edit self, serial: Serial) {
   @withdraw_under(serial, move.to)
   if move.to is some(parent) { @plans[parent].dependents.swap_remove(serial) }
 }
+
+// Brings down a component and all that's inside it, and removes each of them once it's off. One
+// that's moving shares the fate of its new parent, as it would if it had moved at once.
+pub fn Planner.detach(edit self, root: Serial) {
+  var pending: List<Serial> = [root]
+  while pending.pop() is some(serial) {
+    if @plans[serial].is_detaching { continue }
+    for dependent in @plans[serial].dependents {
+      if @destination_of(dependent) == serial { pending.push(dependent) }
+    }
+
+    @cancel_move(serial)
+    @withdraw(serial)
+    @plans[serial].is_detaching = true
+    @stale.push_back(serial)
+  }
+
+  @reconsider(root)
+}
+
+// Returns the components that have been removed since the last call, children before parents.
+pub fn Planner.take_removed(edit self) -> List<Serial> { replace(edit @removed, []) }
 
 // Starts every step that's wanted and safe, in the order that the components were attached.
 pub fn Planner.next_steps(edit self) -> List<Step> {
@@ -195,6 +220,10 @@ fn Planner.parents_of(self, serial: Serial) -> List<Serial?> {
   if @plans[serial].move is some(move) { [parent, move.to] } else { [parent] }
 }
 
+fn Planner.destination_of(self, serial: Serial) -> Serial? {
+  if @plans[serial].move is some(move) { move.to } else { @positions.all[serial].parent }
+}
+
 fn Planner.seat_under(self, serial: Serial, parent: Serial?) -> Seat? {
   (parent, try @positions.all[serial].group)
 }
@@ -209,6 +238,9 @@ fn Planner.is_favored_under(self, serial: Serial, parent: Serial?) -> Bool {
 fn Planner.reconsider(edit self, changed: Serial) {
   @stale.push_back(changed)
   while @stale.pop_front() is some(serial) {
+    // A component may be queued more than once, and have been removed on an earlier turn.
+    if not @plans.has(serial) or @try_remove(serial) { continue }
+
     @try_move(serial)
     @maybe_ready.add(serial)
     target = @target_of(serial)
@@ -249,8 +281,23 @@ fn Planner.try_move(edit self, serial: Serial) {
 
   @plans[serial].move = none
   @withdraw_under(serial, position.parent)
-  if position.parent is some(parent) {
-    @plans[parent].dependents.swap_remove(serial)
-    @stale.push_back(parent)
-  }
+  @leave_parent(serial, position.parent)
+}
+
+fn Planner.try_remove(edit self, serial: Serial) -> Bool {
+  if not @plans[serial].is_detaching { return false }
+  parent = @positions.all[serial].parent
+  if not @positions.remove(serial) { return false }
+
+  @plans.swap_remove(serial)
+  @maybe_ready.swap_remove(serial)
+  @removed.push(serial)
+  @leave_parent(serial, parent)
+  true
+}
+
+fn Planner.leave_parent(edit self, serial: Serial, parent: Serial?) {
+  above = parent else return
+  @plans[above].dependents.swap_remove(serial)
+  @stale.push_back(above)
 }

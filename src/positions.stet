@@ -85,6 +85,22 @@ pub fn Positions.add(edit self, serial: Serial, parent: Serial?, group: Text?) {
   @all[serial] = position
 }
 
+// Removes a component if it's off the ladder and has no children, and returns whether it did.
+pub fn Positions.remove(edit self, serial: Serial) -> Bool {
+  require @all.has(serial)
+  spec before = old @all[serial]
+
+  claim result == (before.highest() == 0 and every _, child in old @all { child.parent != serial })
+  claim if result { not @all.has(serial) } else { @all.get(serial) == before }
+  claim @changed_only(serial, old self)
+
+  position = @all[serial]
+  if position.highest() > 0 or @has_child_at(serial, 0) { return false }
+  @index.remove(position, @top)
+  @all.swap_remove(serial)
+  true
+}
+
 // Starts a step if that's safe, and returns whether it did.
 pub fn Positions.begin(edit self, serial: Serial, direction: Direction) -> Bool {
   require @all.has(serial)

@@ -16,6 +16,7 @@ pub data Component {
   cap: Int? = none,
   running: Action? = none,
   failed: Action? = none,
+  is_detaching: Bool = false,
 }
 
 pub data Model {
@@ -32,7 +33,7 @@ pub fn Model.attach(edit self, id: Id, parent: Id?, group: Text?) fails Refusal 
 }
 
 pub fn Model.set_desired(edit self, id: Id, level: Int) fails Refusal {
-  @check_component(id)
+  @check_staying(id)
   if level > @top { fail :unknown_stage }
   @components[id].desired = level
   @wishers.retain(wisher => wisher != id)
@@ -40,22 +41,37 @@ pub fn Model.set_desired(edit self, id: Id, level: Int) fails Refusal {
 }
 
 pub fn Model.set_cap(edit self, id: Id, cap: Int?) fails Refusal {
-  @check_component(id)
+  @check_staying(id)
   if cap is some(level) and level > @top { fail :unknown_stage }
   @components[id].cap = cap
 }
 
 pub fn Model.move(edit self, id: Id, parent: Id?) fails Refusal {
-  @check_component(id)
+  @check_staying(id)
   @check_parent(parent)
   if @is_within(parent, id) { fail :cycle }
   @components[id].destination = parent
+}
+
+pub fn Model.detach(edit self, id: Id) fails Refusal {
+  @check_staying(id)
+  for inner in @components.keys().filter(other => @will_be_within(other, id)) {
+    edit component = @components[inner]
+    component.is_detaching = true
+    component.desired = 0
+    component.destination = component.parent
+  }
 }
 
 // Does what takes no step. This has to follow every change.
 pub fn Model.settle(edit self) {
   while @components.keys().first_where(id => @can_move(id)) is some(id) {
     @components[id].parent = @components[id].destination
+  }
+
+  while @components.keys().first_where(id => @can_forget(id)) is some(id) {
+    @components.retain((other, _) => other != id)
+    @wishers.retain(wisher => wisher != id)
   }
 }
 
@@ -86,14 +102,31 @@ fn Model.check_component(self, id: Id) fails Refusal {
   if not @components.has(id) { fail :unknown_component }
 }
 
+fn Model.check_staying(self, id: Id) fails Refusal {
+  @check_component(id)
+  if @components[id].is_detaching { fail :detaching }
+}
+
 fn Model.check_parent(self, parent: Id?) fails Refusal {
   id = parent else return
   if not @components.has(id) { fail :unknown_parent }
+  if @components[id].is_detaching { fail :parent_detaching }
 }
 
 fn Model.is_within(self, inner: Id?, outer: Id) -> Bool {
   id = inner else return false
   id == outer or @components[id].parents().any(parent => @is_within(parent, outer))
+}
+
+fn Model.will_be_within(self, inner: Id, outer: Id) -> Bool {
+  inner == outer
+    or (@components[inner].destination is some(parent) and @will_be_within(parent, outer))
+}
+
+fn Model.can_forget(self, id: Id) -> Bool {
+  component = @components[id]
+  has_children = @components.any((_, child) => child.parent == id)
+  component.is_detaching and not component.touches(1) and not has_children
 }
 
 fn Model.can_move(self, id: Id) -> Bool {

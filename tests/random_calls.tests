@@ -15,6 +15,7 @@ type Call =
   | set_cap(Id, Height)
   | remove_cap(Id)
   | move(Id, Id?)
+  | detach(Id)
   | next_steps
   | retry(Id)
   | report(u8, Outcome)
@@ -34,6 +35,7 @@ fn Trial.new(top: Top) -> Trial {
 }
 
 fn Trial.make(edit self, call: Call) {
+  var gone = List<Id>()
   match call {
     :attach(id, parent, group) => {
       name: Text? = group?.name
@@ -48,17 +50,20 @@ fn Trial.make(edit self, call: Call) {
       expect refusal(() => @tree.remove_cap(id)) == refusal(() => @model.set_cap(id, none))
     :move(id, parent) =>
       expect refusal(() => @tree.move(id, parent)) == refusal(() => @model.move(id, parent))
+    :detach(id) => expect refusal(() => gone = @tree.detach(id)) == refusal(() => @model.detach(id))
     :next_steps => @start_steps()
     :retry(id) => expect refusal(() => @tree.retry(id)) == refusal(() => @model.retry(id))
     :report(pick, outcome) => if not @running.is_empty() {
-      @report(Int(pick) % @running.size, outcome)
+      gone = @report(Int(pick) % @running.size, outcome)
     }
     :report_again(pick) => if not @reported.is_empty() {
       expect @tree.report(@reported[Int(pick) % @reported.size], :completed) fails :not_running
     }
   }
 
+  before = @model.components.keys()
   @model.settle()
+  expect gone.sorted() == before.filter(id => not @model.components.has(id)).sorted()
   @check_statuses()
   @check_rules()
 }
@@ -73,17 +78,18 @@ fn Trial.start_steps(edit self) {
   }
 }
 
-fn Trial.report(edit self, index: Int, outcome: Outcome) {
+fn Trial.report(edit self, index: Int, outcome: Outcome) -> List<Id> {
   step = @running.remove(index)
-  @tree.report(step, outcome)
   @model.report(action_of(step), outcome)
   @reported.push(step)
-  if outcome == :failed { return }
-
-  match step.direction {
-    :enter => @entered.add((step.component, step.stage))
-    :exit => @entered.swap_remove((step.component, step.stage))
+  if outcome == :completed {
+    match step.direction {
+      :enter => @entered.add((step.component, step.stage))
+      :exit => @entered.swap_remove((step.component, step.stage))
+    }
   }
+
+  @tree.report(step, outcome)
 }
 
 fn Trial.check_statuses(self) {
@@ -93,6 +99,7 @@ fn Trial.check_statuses(self) {
     expect @tree.level(id) == level_at(component.level) and status.level == @tree.level(id)
     expect status.parent == component.parent and status.target == level_at(@model.target(id))
     expect status.is_moving == (component.destination != component.parent)
+    expect status.is_detaching == component.is_detaching
     expect status.running.map(action_of) == component.running
     expect status.failed.map(action_of) == component.failed
   }
@@ -104,6 +111,7 @@ fn Trial.check_rules(self) {
   firm = @entered.difference(Set.of(stepping))
   touched = @entered.union(Set.of(stepping))
   for (id, stage) in touched {
+    expect @tree.has(id)
     expect stage == 1 or firm.has((id, stage - 1))
     if @model.components[id].parent is some(parent) { expect firm.has((parent, stage)) }
   }
@@ -129,6 +137,7 @@ fn Trial.drain(edit self) {
 
   for id, component in @model.components {
     expect component.level == @model.target(id) and component.parent == component.destination
+    expect not component.is_detaching
   }
 }
 
@@ -163,7 +172,8 @@ fn random_call(edit rng: random.Rng, top: Top) -> Call {
     33..=36 => :retry(id)
     37..=40 => :report(pick, :failed)
     41..=48 => :move(id, parent)
-    49..=70 => :next_steps
+    49 => :detach(id)
+    50..=70 => :next_steps
     else => :report(pick, :completed)
   }
 }
