@@ -65,3 +65,13 @@ test "closing the active tab gives the top back to the previous one" {
   expect run(edit tree)
     == ["drafts exit active", "inbox enter active, drafts exit visible", "drafts exit created"]
 }
+
+test "a canceled move leaves no tie to the parent that it was heading for" {
+  var tree = active_window()
+  tree.attach("tray")
+  tree.move("panel", "tray")
+  tree.move("panel", "window")
+  tree.detach("window")
+  _ = run(edit tree)
+  expect tree.detach("tray") == ["tray"]
+}
