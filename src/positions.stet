@@ -53,6 +53,19 @@ pub type Positions { pub readonly top: Top, pub readonly all: Map<Serial, Positi
   claim every serial, position in @all {
     every other, sibling in @all { other == serial or not clash(position, sibling, @top) }
   }
+  // The same two rules for completed steps, without the helpers that the code uses too.
+  claim every _, child in @all {
+    if child.parent is some(serial) {
+      @all.get(serial) is some(parent) and child.height <= parent.height
+    }
+  }
+  claim every serial, a in @all {
+    every other, b in @all {
+      if other != serial and a.parent == b.parent and a.group is not none and a.group == b.group {
+        a.height < @top or b.height < @top
+      }
+    }
+  }
   // The index is never out of date.
   claim every serial, position in @all {
     if position.held_seat(@top) is some(seat) { @index.holders.get(seat) == serial }
