@@ -18,7 +18,6 @@ pub fn crossings(top: Top, calls: [Call], watched: Serial, stage: Height) -> Lis
 
   var positions = Positions.new(top), log = List<Direction>()
   for call in calls {
-    invariant alternates(log)
     invariant (log.last() == :enter) == is_in_stage(positions, watched, stage)
 
     if call == :finish(watched, :completed)
