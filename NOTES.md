@@ -22,3 +22,16 @@ SPEC.md leaves these open. Each says what the package does today.
 5. Nothing gets stuck: if every step is completed, each component ends up as high as its wish, its
    cap, its parent and its siblings allow, and no higher.
 6. A call that's refused, such as a second report of one step, changes nothing.
+
+## Other rules
+- The steps of one batch are in the order that their components were attached.
+- A wish that's withdrawn before the next call of `next_steps` causes no step.
+- Setting a desired level doesn't retry a failed step, so a caller that restates its wishes can't
+  fall into a loop of failures.
+- A component keeps its group, and its place in the order of asking, when it moves.
+- A second move replaces one that's waiting, and a move to the current parent cancels it.
+- A move is refused as a cycle if the new parent is inside the component, or is still moving in or
+  out of it.
+- A moving component is detached along with its new parent, and outlives its old one.
+- A component that's being detached takes no wish, cap, move, child or second detach, and its id
+  can't be used again until it's gone. Its failed steps can still be retried.
