@@ -11,6 +11,11 @@ SPEC.md leaves these open. Each says what the package does today.
   top. The newcomer climbs the rest while the previous one is stepping down.
 - **Does a move tear a component down?** Only as far as its new place demands. If the new parent is
   still climbing, the component waits under the old one, and is bound by both until it moves.
+- **Should a tree know its own steps from those of a twin?** A report is accepted only if this tree
+  has that very step running: the same component, direction, stage and number in the order of
+  steps. So another tree's step is refused, unless it's alike in all of those, as it can be when two
+  trees share ids and were given the same calls. Then it counts as this tree's. Telling those apart
+  would take a name from the caller, or random numbers, which every importer would have to grant.
 
 ## Rules that must always hold
 1. A child is never at a higher stage than its parent, even halfway through a step or a move.
@@ -22,6 +27,8 @@ SPEC.md leaves these open. Each says what the package does today.
 5. Nothing gets stuck: if every step is completed, each component ends up as high as its wish, its
    cap, its parent and its siblings allow, and no higher.
 6. A call that's refused, such as a second report of one step, changes nothing.
+7. A step names the component, direction and stage that were begun, and a report ends that step and
+   no other.
 
 ## Other rules
 - The steps of one batch are in the order that their components were attached.

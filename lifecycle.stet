@@ -51,7 +51,7 @@ pub table Refusal   | message: Str {
   cycle             | "the new parent is the component itself, is inside it, or is moving in or out of it"
   detaching         | "the component is being detached"
   parent_detaching  | "the parent is being detached"
-  not_running       | "the step isn't running, so it may have been reported already"
+  not_running       | "the step isn't running, so it may have been reported already, or be another tree's"
 }
 
 Refusal is Shown {
@@ -143,7 +143,7 @@ pub fn Tree.next_steps(edit self) -> List<Step<Id, Stage>> {
 // Returns the detached components that are gone now, children first. Their ids can be used again.
 pub fn Tree.report(edit self, step: Step<Id, Stage>, outcome: Outcome) -> ignorable List<Id>
     fails Refusal {
-  if not @planner.is_running(step.planned) { fail :not_running }
+  if not @is_running(step) { fail :not_running }
   @planner.finish(step.planned, outcome)
   @forget_removed()
 }
@@ -171,6 +171,12 @@ pub fn Tree.status(self, id: Id) -> Status<Id, Stage> fails Refusal {
     running: plan.running.map(step => @named_step(step)),
     failed: plan.failed.map(step => @named_step(step)),
   }
+}
+
+// Every tree numbers its components and steps alike, so the numbers alone would let in a step from
+// another tree.
+fn Tree.is_running(self, step: Step<Id, Stage>) -> Bool {
+  @planner.is_running(step.planned) and @named_step(step.planned) == step
 }
 
 fn Tree.serial_of(self, id: Id) -> Serial fails Refusal {

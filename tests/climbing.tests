@@ -1,4 +1,4 @@
-import lifecycle { Tree }
+import lifecycle { Outcome, Tree }
 import ./screens { Screens, Stage, active_window, only_step, run }
 
 test "parents rise first" {
@@ -58,6 +58,32 @@ test "an old report isn't mistaken for a later attempt at the same step" {
   second = only_step(edit tree, "panel exit active")
   expect tree.report(first, :completed) fails :not_running
   tree.report(second, :completed)
+}
+
+test "a step from another tree is refused" {
+  var mailer = Screens.new(Stage.all), host = Screens.new(Stage.all)
+  mailer.attach("mail")
+  host.attach("plugin")
+  mailer.set_desired("mail", :at(:active))
+  host.set_desired("plugin", :at(:active))
+  mail = only_step(edit mailer, "mail enter created")
+  plugin = only_step(edit host, "plugin enter created")
+
+  expect host.report(mail, each(Outcome.all)) fails :not_running
+  expect host.level("plugin") == :off and host.status("plugin").running == plugin
+  host.report(plugin, :completed)
+  mailer.report(mail, :completed)
+}
+
+test "a step from another tree is refused if only its stage differs" {
+  var whole = Screens.new(Stage.all), short = Screens.new([:visible, :active])
+  whole.attach("mail")
+  short.attach("mail")
+  whole.set_desired("mail", :at(:active))
+  short.set_desired("mail", :at(:active))
+  step = only_step(edit whole, "mail enter created")
+  _ = only_step(edit short, "mail enter visible")
+  expect short.report(step, :completed) fails :not_running
 }
 
 test "a ladder needs at least one stage, and none twice" {
