@@ -4,8 +4,11 @@ import lifecycle { Level, Outcome, Refusal, Step, Tree }
 import random
 import ./model { Action, Id, Model }
 
-type Top = Int where 1 <= it <= 3
-type Height = Int where 0 <= it <= 3
+const stage_count = 6
+
+type Top = Int where 1 <= it <= stage_count
+type Height = Int where 0 <= it <= stage_count
+type Stage = Int
 type Group = tabs | dialogs
 
 // A call that reports a step picks it by a number.
@@ -22,16 +25,22 @@ type Call =
   | report_again(u8)
 
 type Trial {
-  tree: Tree<Id, Int>,
+  tree: Tree<Id, Stage>,
   model: Model,
-  running: List<Step<Id, Int>> = [],
-  reported: List<Step<Id, Int>> = [],
+  // The stage at each height from 1 up. Those above the top aren't on the tree's ladder.
+  stages: List<Stage>,
+  running: List<Step<Id, Stage>> = [],
+  reported: List<Step<Id, Stage>> = [],
   // Which component has entered which stage and not left it, going by the reported steps alone.
-  entered: Set<(Id, Int)> = Set(),
+  entered: Set<(Id, Stage)> = Set(),
 }
 
-fn Trial.new(top: Top) -> Trial {
-  Trial { tree: Tree<Id, Int>.new(List.filled_by(top, index => index + 1)), model: Model { top } }
+// The stages are shuffled numbers, so one that's mistaken for its height or its index names
+// another.
+fn Trial.new(top: Top, edit rng: random.Rng) -> Trial {
+  var stages = List.filled_by(stage_count, index => index)
+  rng.shuffle(edit stages)
+  Trial { tree: Tree<Id, Stage>.new(stages[..top]), model: Model { top }, stages }
 }
 
 fn Trial.make(edit self, call: Call) {
@@ -42,9 +51,9 @@ fn Trial.make(edit self, call: Call) {
       expect refusal(() => @tree.attach(id, parent, name))
         == refusal(() => @model.attach(id, parent, name))
     }
-    :set_desired(id, height) => expect refusal(() => @tree.set_desired(id, level_at(height)))
+    :set_desired(id, height) => expect refusal(() => @tree.set_desired(id, @level_at(height)))
       == refusal(() => @model.set_desired(id, height))
-    :set_cap(id, height) => expect refusal(() => @tree.set_cap(id, level_at(height)))
+    :set_cap(id, height) => expect refusal(() => @tree.set_cap(id, @level_at(height)))
       == refusal(() => @model.set_cap(id, height))
     :remove_cap(id) =>
       expect refusal(() => @tree.remove_cap(id)) == refusal(() => @model.set_cap(id, none))
@@ -61,16 +70,22 @@ fn Trial.make(edit self, call: Call) {
     }
   }
 
-  before = @model.components.keys()
+  before = @model.components
   @model.settle()
-  expect gone.sorted() == before.filter(id => not @model.components.has(id)).sorted()
+  expect gone.sorted() == before.keys().filter(id => not @model.components.has(id)).sorted()
+
+  // Children are gone before their parents.
+  for index, id in gone {
+    if before[id].parent is some(parent) { expect not gone[..index].has(parent) }
+  }
+
   @check_statuses()
   @check_rules()
 }
 
 fn Trial.start_steps(edit self) {
   steps = @tree.next_steps()
-  expect steps.map(action_of) == @model.next_steps()
+  expect steps.map(step => @action_of(step)) == @model.next_steps()
   for step in steps {
     expect not @running.any(other => other.component == step.component)
     expect @entered.has((step.component, step.stage)) == (step.direction == :exit)
@@ -80,7 +95,7 @@ fn Trial.start_steps(edit self) {
 
 fn Trial.report(edit self, index: Int, outcome: Outcome) -> List<Id> {
   step = @running.remove(index)
-  @model.report(action_of(step), outcome)
+  @model.report(@action_of(step), outcome)
   @reported.push(step)
   if outcome == :completed {
     match step.direction {
@@ -96,12 +111,12 @@ fn Trial.check_statuses(self) {
   for id in 0..7 { expect @tree.has(id) == @model.components.has(id) }
   for id, component in @model.components {
     status = @tree.status(id)
-    expect @tree.level(id) == level_at(component.level) and status.level == @tree.level(id)
-    expect status.parent == component.parent and status.target == level_at(@model.target(id))
+    expect @tree.level(id) == @level_at(component.level) and status.level == @tree.level(id)
+    expect status.parent == component.parent and status.target == @level_at(@model.target(id))
     expect status.is_moving == (component.destination != component.parent)
     expect status.is_detaching == component.is_detaching
-    expect status.running.map(action_of) == component.running
-    expect status.failed.map(action_of) == component.failed
+    expect status.running.map(step => @action_of(step)) == component.running
+    expect status.failed.map(step => @action_of(step)) == component.failed
   }
 }
 
@@ -112,14 +127,14 @@ fn Trial.check_rules(self) {
   touched = @entered.union(Set.of(stepping))
   for (id, stage) in touched {
     expect @tree.has(id)
-    expect stage == 1 or firm.has((id, stage - 1))
+    if @level_at(@height_of(stage) - 1) is :at(below) { expect firm.has((id, below)) }
     if @model.components[id].parent is some(parent) { expect firm.has((parent, stage)) }
   }
 
   // Nor may two exclusive siblings be in the top stage together.
   var seats = Set<(Id?, Text)>()
   for id, component in @model.components {
-    if component.group is some(group) and touched.has((id, @model.top)) {
+    if component.group is some(group) and touched.has((id, @stages[@model.top - 1])) {
       expect not seats.has((component.parent, group))
       seats.add((component.parent, group))
     }
@@ -146,12 +161,16 @@ fn refusal(call: fn() fails Refusal) -> Refusal? {
   none
 }
 
-fn level_at(height: Int) -> Level<Int> {
-  if height == 0 { :off } else { :at(height) }
+fn Trial.level_at(self, height: Int) -> Level<Stage> {
+  if height == 0 { :off } else { :at(@stages[height - 1]) }
 }
 
-fn action_of(step: Step<Id, Int>) -> Action {
-  Action { id: step.component, direction: step.direction, stage: step.stage }
+fn Trial.height_of(self, stage: Stage) -> Int {
+  1 + (@stages.find(stage) else panic("the tree made up a stage"))
+}
+
+fn Trial.action_of(self, step: Step<Id, Stage>) -> Action {
+  Action { id: step.component, direction: step.direction, stage: @height_of(step.stage) }
 }
 
 // Favors progress and the top stage, since evenly drawn calls seldom get a deep tree off the
@@ -178,14 +197,15 @@ fn random_call(edit rng: random.Rng, top: Top) -> Call {
   }
 }
 
-test "any calls agree with the model and keep the rules" (top: Top, calls: List<Call>) {
-  var trial = Trial(top)
+test "any calls agree with the model and keep the rules" (top: Top, seed: u64, calls: List<Call>) {
+  var rng = random.new(seed), trial = Trial(top, edit rng)
   for call in calls { trial.make(call) }
   trial.drain()
 }
 
-test "a long, busy run agrees with the model and keeps the rules" (top: Top, seed: u64) {
-  var trial = Trial(top), rng = random.new(seed)
+test "a long, busy run agrees with the model and keeps the rules" (seed: u64) {
+  top = Top(each(1..=stage_count))
+  var rng = random.new(seed), trial = Trial(top, edit rng)
   for _ in 0..4 {
     for _ in 0..100 { trial.make(random_call(edit rng, top)) }
     trial.drain()
