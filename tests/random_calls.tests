@@ -48,25 +48,36 @@ fn Trial.make(edit self, call: Call) {
   match call {
     :attach(id, parent, group) => {
       name: Text? = group?.name
-      expect refusal(() => @tree.attach(id, parent, name))
-        == refusal(() => @model.attach(id, parent, name))
+      @both(
+        (edit tree) => tree.attach(id, parent, name),
+        (edit model) => model.attach(id, parent, name),
+      )
     }
-    :set_desired(id, height) => expect refusal(() => @tree.set_desired(id, @level_at(height)))
-      == refusal(() => @model.set_desired(id, height))
-    :set_cap(id, height) => expect refusal(() => @tree.set_cap(id, @level_at(height)))
-      == refusal(() => @model.set_cap(id, height))
+    :set_desired(id, height) => {
+      level = @level_at(height)
+      @both(
+        (edit tree) => tree.set_desired(id, level),
+        (edit model) => model.set_desired(id, height),
+      )
+    }
+    :set_cap(id, height) => {
+      level = @level_at(height)
+      @both((edit tree) => tree.set_cap(id, level), (edit model) => model.set_cap(id, height))
+    }
     :remove_cap(id) =>
-      expect refusal(() => @tree.remove_cap(id)) == refusal(() => @model.set_cap(id, none))
+      @both((edit tree) => tree.remove_cap(id), (edit model) => model.set_cap(id, none))
     :move(id, parent) =>
-      expect refusal(() => @tree.move(id, parent)) == refusal(() => @model.move(id, parent))
-    :detach(id) => expect refusal(() => gone = @tree.detach(id)) == refusal(() => @model.detach(id))
+      @both((edit tree) => tree.move(id, parent), (edit model) => model.move(id, parent))
+    :detach(id) => @both((edit tree) => gone = tree.detach(id), (edit model) => model.detach(id))
     :next_steps => @start_steps()
-    :retry(id) => expect refusal(() => @tree.retry(id)) == refusal(() => @model.retry(id))
+    :retry(id) => @both((edit tree) => tree.retry(id), (edit model) => model.retry(id))
     :report(pick, outcome) => if not @running.is_empty() {
       gone = @report(Int(pick) % @running.size, outcome)
     }
     :report_again(pick) => if not @reported.is_empty() {
+      before = @tree
       expect @tree.report(@reported[Int(pick) % @reported.size], :completed) fails :not_running
+      expect @tree == before
     }
   }
 
@@ -81,6 +92,18 @@ fn Trial.make(edit self, call: Call) {
 
   @check_statuses()
   @check_rules()
+}
+
+// The tree has to refuse a call just when the model does, and then stay as it was.
+fn Trial.both(
+  edit self,
+  on_tree: fn(edit Tree<Id, Stage>) fails Refusal,
+  on_model: fn(edit Model) fails Refusal,
+) {
+  before = @tree
+  reason = refusal(() => on_tree(edit @tree))
+  expect reason == refusal(() => on_model(edit @model))
+  expect reason is none or @tree == before
 }
 
 fn Trial.start_steps(edit self) {
@@ -209,5 +232,20 @@ test "a long, busy run agrees with the model and keeps the rules" (seed: u64) {
   for _ in 0..4 {
     for _ in 0..100 { trial.make(random_call(edit rng, top)) }
     trial.drain()
+  }
+}
+
+// The two get the same calls, so their steps have the same numbers, and only the names can differ.
+test "a tree refuses the steps of one with another ladder" (top: Top, seed: u64) {
+  var rng = random.new(seed), ours = Trial(top, edit rng), theirs = Trial(top, edit rng)
+  for _ in 0..100 {
+    call = random_call(edit rng, top)
+    ours.make(call)
+    theirs.make(call)
+    for step in theirs.running.filter(step => not ours.running.has(step)) {
+      before = ours.tree
+      expect ours.tree.report(step, :completed) fails :not_running
+      expect ours.tree == before
+    }
   }
 }
