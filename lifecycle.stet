@@ -66,6 +66,8 @@ pub type Tree<Id: Key + Copy + Owned, Stage: Key + Copy + Owned> {
   ids: Map<Serial, Id>,
   planner: Planner,
 }
+  claim @planner.is_settled()
+  claim every _, height in @heights { height <= @planner.positions.top }
 
 // Makes an empty tree. The ladder lists the stages from the lowest to the top.
 pub fn Tree.new(ladder: [Stage]) -> Tree<Id, Stage> fails Refusal {

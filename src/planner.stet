@@ -2,6 +2,9 @@
 //
 // Each component has a target, which is the height that it's heading for. A change only visits the
 // components that it could affect, so reporting one step doesn't cost a pass over the whole tree.
+
+must only panic explicitly
+
 import ./contenders { Contenders, Rank }
 import ./positions { Direction, Height, Outcome, Positions, Seat, Serial, Top }
 
@@ -28,6 +31,8 @@ pub data Plan {
 
 // How high a component would go if no other were in its way.
 fn Plan.own_limit(self) -> Height {
+  proved require if @failed is some(step) { step.height > 0 }
+
   if @is_detaching { return 0 }
   wished = min(@desired, @cap)
   if @failed is some(step) and step.direction == :enter {
@@ -50,10 +55,57 @@ pub type Planner {
   wish_count: Int = 0,
   step_count: Int = 0,
 }
+  // Each component has both a position and a plan, and its serial is never used again.
+  claim every serial: Serial { @plans.has(serial) == @positions.all.has(serial) }
+  claim every serial, _ in @plans { serial <= @attached_count }
+  claim every serial in @maybe_ready { @plans.has(serial) }
+  // A plan's running step is the one that was begun at its position.
+  claim every serial, plan in @plans {
+    @positions.all.get(serial) is some(position)
+      and plan.running?.direction == position.running
+      and if plan.running is some(step) {
+        step.serial == serial and step.height == position.highest()
+      }
+  }
+  claim every serial, plan in @plans {
+    if plan.failed is some(step) { step.serial == serial and 1 <= step.height <= @positions.top }
+  }
+  claim every _, plan in @plans {
+    plan.desired <= @positions.top and plan.target <= @positions.top
+  }
+  // A component's dependents are just its children and those that are moving to it.
+  claim every serial, plan in @plans {
+    every dependent in plan.dependents { depends_on(@positions, @plans, dependent, serial) }
+  }
+  claim every serial, position in @positions.all {
+    if position.parent is some(above) {
+      @plans.get(above) is some(parent) and parent.dependents.has(serial)
+    }
+  }
+  claim every serial, plan in @plans {
+    if plan.move is some(move) and move.to is some(above) {
+      above != serial and @plans.get(above) is some(parent) and parent.dependents.has(serial)
+    }
+  }
+  // A move leads somewhere new, and a detach cancels it.
+  claim every serial, plan in @plans {
+    if plan.move is some(move) {
+      not plan.is_detaching
+        and @positions.all.get(serial) is some(position)
+        and move.to != position.parent
+    }
+  }
 
-pub fn Planner.new(top: Top) -> Planner { Planner { positions: Positions.new(top) } }
+pub fn Planner.new(top: Top) -> Planner {
+  claim result.is_settled()
+
+  Planner { positions: Positions.new(top) }
+}
 
 pub fn Planner.attach(edit self, parent: Serial?, group: Text?) -> Serial {
+  proved require @is_settled() and if parent is some(above) { @is_staying(above) }
+  claim @is_settled()
+
   @attached_count += 1
   serial = @attached_count
   @positions.add(serial, parent, group)
@@ -63,6 +115,9 @@ pub fn Planner.attach(edit self, parent: Serial?, group: Text?) -> Serial {
 }
 
 pub fn Planner.set_desired(edit self, serial: Serial, desired: Height) {
+  proved require @is_settled() and @plans.has(serial) and desired <= @positions.top
+  claim @is_settled()
+
   @wish_count += 1
   rank = @wish_count
   @revise(serial, (edit plan) => {
@@ -72,17 +127,30 @@ pub fn Planner.set_desired(edit self, serial: Serial, desired: Height) {
 }
 
 pub fn Planner.set_cap(edit self, serial: Serial, cap: Height) {
+  proved require @is_settled() and @plans.has(serial)
+  claim @is_settled()
+
   @revise(serial, (edit plan) => plan.cap = cap)
 }
 
 pub fn Planner.retry(edit self, serial: Serial) {
+  require @plans.has(serial)
+  proved require @is_settled()
+  claim @is_settled()
+
   @revise(serial, (edit plan) => plan.failed = none)
 }
 
 // Whether a component is another, or is inside it, counting both parents of any that's moving.
 pub fn Planner.is_within(self, inner: Serial, outer: Serial) -> Bool {
+  proved require @plans.has(inner)
+  claim if inner == outer { result }
+
   var pending: List<Serial> = [inner], seen = Set<Serial>()
   while pending.pop() is some(serial) {
+    invariant every waiting in pending { @plans.has(waiting) }
+    invariant inner != outer or pending == [inner]
+
     if serial == outer { return true }
     if seen.has(serial) { continue }
     seen.add(serial)
@@ -96,6 +164,10 @@ pub fn Planner.is_within(self, inner: Serial, outer: Serial) -> Bool {
 
 // Replaces any move that's waiting. The new parent mustn't be within the component.
 pub fn Planner.move(edit self, serial: Serial, parent: Serial?) {
+  proved require @is_settled() and @is_staying(serial)
+  proved require if parent is some(above) { @is_staying(above) and above != serial }
+  claim @is_settled()
+
   @cancel_move(serial)
   if parent != @positions.all[serial].parent {
     @withdraw(serial)
@@ -108,23 +180,60 @@ pub fn Planner.move(edit self, serial: Serial, parent: Serial?) {
 }
 
 fn Planner.cancel_move(edit self, serial: Serial) {
+  proved require @plans.has(serial)
+  claim identical(@positions, old @positions)
+  claim every other: Serial { @plans.has(other) == (old @plans).has(other) }
+  claim every other, plan in @plans {
+    (old @plans).get(other) is some(before)
+      and plan.has_same_state(before)
+      and plan.move == if other == serial { none } else { before.move }
+  }
+
   move = @plans[serial].move.take() else return
+  unlink(edit @plans, serial, move.to)
   @withdraw_under(serial, move.to)
-  if move.to is some(parent) { @plans[parent].dependents.swap_remove(serial) }
 }
 
 // Brings down a component and all that's inside it, and removes each of them once it's off. One
 // that's moving shares the fate of its new parent, as it would if it had moved at once.
 pub fn Planner.detach(edit self, root: Serial) {
+  proved require @is_settled() and @plans.has(root)
+  claim @is_settled()
+
   var pending: List<Serial> = [root]
   while pending.pop() is some(serial) {
+    invariant every waiting in pending { @plans.has(waiting) }
+    invariant every other, plan in @plans { @shares_fate(other, plan) or pending.has(other) }
+
     if @plans[serial].is_detaching { continue }
-    for dependent in @plans[serial].dependents {
+    dependents = @plans[serial].dependents
+    for dependent in dependents {
+      invariant every waiting in pending { @plans.has(waiting) }
+      invariant every other, plan in @plans {
+        other == serial or @shares_fate(other, plan) or pending.has(other)
+      }
+
+      invariant every other in dependents {
+        _rest.has(other) or @destination_of(other) != serial or pending.has(other)
+      }
+
       if @destination_of(dependent) == serial { pending.push(dependent) }
+    }
+
+    prove every other, plan in @plans {
+      other == serial
+        or pending.has(other)
+        or (@shares_fate(other, plan) and @destination_of(other) != serial)
     }
 
     @cancel_move(serial)
     @withdraw(serial)
+    prove every other, plan in @plans {
+      other == serial
+        or pending.has(other)
+        or (@shares_fate(other, plan) and @destination_of(other) != serial)
+    }
+
     @plans[serial].is_detaching = true
     @stale.push_back(serial)
   }
@@ -137,6 +246,9 @@ pub fn Planner.take_removed(edit self) -> List<Serial> { replace(edit @removed, 
 
 // Starts every step that's wanted and safe, in the order that the components were attached.
 pub fn Planner.next_steps(edit self) -> List<Step> {
+  proved require @is_settled()
+  claim @is_settled()
+
   // Clearing the set would keep its memory, and make each later call pay for the largest batch.
   serials = replace(edit @maybe_ready, Set()).keys().sorted()
   var steps = List<Step>()
@@ -148,6 +260,8 @@ pub fn Planner.next_steps(edit self) -> List<Step> {
 }
 
 fn Planner.start_step(edit self, serial: Serial) -> Step? {
+  proved require @plans.has(serial)
+
   height = @positions.all[serial].height
   target = @plans[serial].target
   if height == target { return none }
@@ -168,10 +282,12 @@ pub fn Planner.is_running(self, step: Step) -> Bool {
 }
 
 pub fn Planner.finish(edit self, step: Step, outcome: Outcome) {
-  require @is_running(step)
+  proved require @is_settled() and @is_running(step)
+  claim @is_settled()
 
   serial = step.serial
   @positions.finish(serial, outcome)
+  @plans[serial].running = none
 
   // Ending up on the step's rung lets children follow, and ending up below it lets the parent down.
   if @positions.all[serial].height == step.height {
@@ -180,14 +296,13 @@ pub fn Planner.finish(edit self, step: Step, outcome: Outcome) {
     @stale.push_back(parent)
   }
 
-  @revise(serial, (edit plan) => {
-    plan.running = none
-    plan.failed = if outcome == :failed { step } else { none }
-  })
+  @revise(serial, (edit plan) => plan.failed = if outcome == :failed { step } else { none })
 }
 
 // Changes a component's plan, which may bring it into the contest for the top or take it out.
 fn Planner.revise(edit self, serial: Serial, change: fn(edit Plan)) {
+  proved require @plans.has(serial)
+
   @withdraw(serial)
   change(edit @plans[serial])
   @contend(serial)
@@ -195,16 +310,25 @@ fn Planner.revise(edit self, serial: Serial, change: fn(edit Plan)) {
 }
 
 fn Planner.withdraw(edit self, serial: Serial) {
+  proved require @plans.has(serial)
+  claim @has_same_components(old self)
+
   for parent in @parents_of(serial) { @withdraw_under(serial, parent) }
 }
 
 fn Planner.withdraw_under(edit self, serial: Serial, parent: Serial?) {
+  proved require @plans.has(serial)
+  claim @has_same_components(old self)
+
   seat = @seat_under(serial, parent) else return
   @contenders.remove(seat, @plans[serial].rank)
   @mark_favorite(seat)
 }
 
 fn Planner.contend(edit self, serial: Serial) {
+  proved require @plans.has(serial)
+  claim @has_same_components(old self)
+
   if @plans[serial].own_limit() < @positions.top { return }
   for parent in @parents_of(serial) {
     seat = @seat_under(serial, parent) else return
@@ -216,28 +340,41 @@ fn Planner.contend(edit self, serial: Serial) {
 // A moving component is bound by both parents, and contends under both. If it ignored the old one,
 // it could hold the top there while it waits for a new parent that's waiting for the same seat.
 fn Planner.parents_of(self, serial: Serial) -> List<Serial?> {
+  proved require @plans.has(serial)
+
   parent = @positions.all[serial].parent
   if @plans[serial].move is some(move) { [parent, move.to] } else { [parent] }
 }
 
 fn Planner.destination_of(self, serial: Serial) -> Serial? {
+  proved require @plans.has(serial)
+
   if @plans[serial].move is some(move) { move.to } else { @positions.all[serial].parent }
 }
 
 fn Planner.seat_under(self, serial: Serial, parent: Serial?) -> Seat? {
+  proved require @plans.has(serial)
+
   (parent, try @positions.all[serial].group)
 }
 
 // Whether the top is left to this component by the exclusive siblings that it has under a parent.
 fn Planner.is_favored_under(self, serial: Serial, parent: Serial?) -> Bool {
+  proved require @plans.has(serial)
+
   seat = @seat_under(serial, parent) else return true
   @contenders.favorite(seat) == serial
 }
 
 // Brings a component's plan up to date, and then every plan that depends on it.
 fn Planner.reconsider(edit self, changed: Serial) {
+  proved require @detaches_whole_subtrees()
+  claim @is_settled()
+
   @stale.push_back(changed)
   while @stale.pop_front() is some(serial) {
+    invariant @detaches_whole_subtrees()
+
     // A component may be queued more than once, and have been removed on an earlier turn.
     if not @plans.has(serial) or @try_remove(serial) { continue }
 
@@ -252,17 +389,27 @@ fn Planner.reconsider(edit self, changed: Serial) {
 }
 
 fn Planner.mark_dependents(edit self, serial: Serial) {
+  proved require @plans.has(serial)
+  claim @has_same_components(old self)
+
   for dependent in @plans[serial].dependents { @stale.push_back(dependent) }
 }
 
 // Only a seat's favorite can be waiting for it, so no other sibling has to hear of a change.
 fn Planner.mark_favorite(edit self, seat: Seat) {
+  claim @has_same_components(old self)
+
   if @contenders.favorite(seat) is some(favorite) { @stale.push_back(favorite) }
 }
 
 fn Planner.target_of(self, serial: Serial) -> Height {
+  proved require @plans.has(serial)
+  claim 0 <= result <= @plans[serial].own_limit()
+
   var target = @plans[serial].own_limit()
   for parent in @parents_of(serial) {
+    invariant target <= @plans[serial].own_limit()
+
     if parent is some(above) { target = min(target, @plans[above].target) }
     if not @is_favored_under(serial, parent) { target = min(target, @positions.top - 1) }
   }
@@ -272,6 +419,9 @@ fn Planner.target_of(self, serial: Serial) -> Height {
 
 // Carries out a component's move, if it has one and there's room under the new parent by now.
 fn Planner.try_move(edit self, serial: Serial) {
+  proved require @plans.has(serial) and @detaches_whole_subtrees()
+  claim @detaches_whole_subtrees() and @plans.has(serial)
+
   move = @plans[serial].move else return
   position = @positions.all[serial]
 
@@ -280,11 +430,15 @@ fn Planner.try_move(edit self, serial: Serial) {
   if not @positions.reparent(serial, move.to) { return }
 
   @plans[serial].move = none
+  unlink(edit @plans, serial, position.parent)
   @withdraw_under(serial, position.parent)
-  @leave_parent(serial, position.parent)
+  if position.parent is some(left) { @stale.push_back(left) }
 }
 
 fn Planner.try_remove(edit self, serial: Serial) -> Bool {
+  proved require @plans.has(serial) and @detaches_whole_subtrees()
+  claim @detaches_whole_subtrees() and result == not @plans.has(serial)
+
   if not @plans[serial].is_detaching { return false }
   parent = @positions.all[serial].parent
   if not @positions.remove(serial) { return false }
@@ -292,12 +446,61 @@ fn Planner.try_remove(edit self, serial: Serial) -> Bool {
   @plans.swap_remove(serial)
   @maybe_ready.swap_remove(serial)
   @removed.push(serial)
-  @leave_parent(serial, parent)
+  unlink(edit @plans, serial, parent)
+  if parent is some(left) { @stale.push_back(left) }
   true
 }
 
-fn Planner.leave_parent(edit self, serial: Serial, parent: Serial?) {
-  above = parent else return
-  @plans[above].dependents.swap_remove(serial)
-  @stale.push_back(above)
+fn unlink(edit plans: Map<Serial, Plan>, serial: Serial, parent: Serial?) {
+  proved require if parent is some(above) { plans.has(above) }
+
+  if parent is some(above) { plans[above].dependents.swap_remove(serial) }
+}
+
+// The claims above are written in terms of these definitions.
+
+// What holds between calls, though not always partway through one.
+pub spec fn Planner.is_settled(self) -> Bool { @detaches_whole_subtrees() }
+
+pub spec fn Planner.is_staying(self, serial: Serial) -> Bool {
+  @plans.get(serial) is some(plan) and not plan.is_detaching
+}
+
+// Whatever is in a component that's being detached, or is moving to one, is being detached too.
+spec fn Planner.detaches_whole_subtrees(self) -> Bool {
+  every serial, plan in @plans { @shares_fate(serial, plan) }
+}
+
+spec fn Planner.shares_fate(self, serial: Serial, plan: Plan) -> Bool {
+  if plan.move is some(move) {
+    if move.to is some(above) { @is_staying(above) }
+  } else {
+    if not plan.is_detaching and @positions.all.get(serial)?.parent is some(above) {
+      @is_staying(above)
+    }
+  }
+}
+
+spec fn depends_on(
+  positions: Positions,
+  plans: Map<Serial, Plan>,
+  serial: Serial,
+  above: Serial,
+) -> Bool {
+  positions.all.get(serial) is some(position)
+    and plans.get(serial) is some(plan)
+    and (position.parent == above or (plan.move is some(move) and move.to == above))
+}
+
+spec fn Planner.has_same_components(self, before: Planner) -> Bool {
+  identical(@plans, before.plans) and identical(@positions, before.positions)
+}
+
+// Whether two plans differ in nothing but their targets and their links to other components.
+spec fn Plan.has_same_state(self, other: Plan) -> Bool {
+  @desired == other.desired
+    and @cap == other.cap
+    and @running == other.running
+    and @failed == other.failed
+    and @is_detaching == other.is_detaching
 }
