@@ -5,6 +5,8 @@
 
 pub module
 
+must terminate
+
 import ./src/planner { Planner }
 import ./src/positions { Height, Serial }
 
@@ -116,10 +118,7 @@ pub fn Tree.remove_cap(edit self, id: Id) fails Refusal {
 // with its old parent, and heads no higher than both parents allow. A second move replaces the
 // first.
 pub fn Tree.move(edit self, id: Id, parent: Id?) fails Refusal {
-  serial = @staying_serial(id)
-  destination = @parent_serial(parent)
-  if destination is some(above) and @planner.is_within(above, serial) { fail :cycle }
-  @planner.move(serial, destination)
+  if not @planner.move(@staying_serial(id), @parent_serial(parent)) { fail :cycle }
 }
 
 // Brings a component and everything inside it down and off the ladder, and then forgets them. This

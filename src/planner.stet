@@ -6,6 +6,7 @@
 must only panic explicitly
 
 import ./contenders { Contenders, Rank }
+import ./layers { Layers }
 import ./positions { Direction, Height, Outcome, Positions, Seat, Serial, Top }
 
 // The number tells this step from any other attempt at the same rung.
@@ -25,7 +26,7 @@ pub data Plan {
   failed: Step? = none,
   move: Move? = none,
   is_detaching: Bool = false,
-  // Its children, and the components that are moving to it. These links never form a cycle.
+  // Its children, and the components that are moving to it.
   dependents: Set<Serial> = Set(),
 }
 
@@ -54,6 +55,7 @@ pub type Planner {
   attached_count: Int = 0,
   wish_count: Int = 0,
   step_count: Int = 0,
+  layers: Layers = Layers.new(),
 }
   // Each component has both a position and a plan, and its serial is never used again.
   claim every serial: Serial { @plans.has(serial) == @positions.all.has(serial) }
@@ -87,6 +89,10 @@ pub type Planner {
       above != serial and @plans.get(above) is some(parent) and parent.dependents.has(serial)
     }
   }
+  // Those links never form a cycle.
+  claim every serial, plan in @plans {
+    every dependent in plan.dependents { @layers.depth(serial) < @layers.depth(dependent) }
+  }
   // A move leads somewhere new, and a detach cancels it.
   claim every serial, plan in @plans {
     if plan.move is some(move) {
@@ -108,6 +114,7 @@ pub fn Planner.attach(edit self, parent: Serial?, group: Text?) -> Serial {
 
   @attached_count += 1
   serial = @attached_count
+  @layers.raise(proof_only(SpecSet.of(@plans.keys())))
   @positions.add(serial, parent, group)
   @plans[serial] = Plan { cap: @positions.top }
   if parent is some(above) { @plans[above].dependents.add(serial) }
@@ -141,32 +148,53 @@ pub fn Planner.retry(edit self, serial: Serial) {
   @revise(serial, (edit plan) => plan.failed = none)
 }
 
-// Whether a component is another, or is inside it, counting both parents of any that's moving.
-pub fn Planner.is_within(self, inner: Serial, outer: Serial) -> Bool {
-  proved require @plans.has(inner)
-  claim if inner == outer { result }
-
-  var pending: List<Serial> = [inner], seen = Set<Serial>()
-  while pending.pop() is some(serial) {
-    invariant every waiting in pending { @plans.has(waiting) }
-    invariant inner != outer or pending == [inner]
-
-    if serial == outer { return true }
-    if seen.has(serial) { continue }
-    seen.add(serial)
-    for parent in @parents_of(serial) {
-      if parent is some(above) { pending.push(above) }
-    }
+// A component and all that it's inside, counting both parents of any that's moving.
+fn Planner.lineage(self, inner: Serial?) -> Set<Serial> {
+  proved require if inner is some(serial) { @plans.has(serial) }
+  claim if inner is some(serial) { result.has(serial) } else { result.is_empty() }
+  claim every above, plan in @plans {
+    every serial in plan.dependents { result.has(above) or not result.has(serial) }
   }
 
-  false
+  claim terminates
+
+  var seen = Set<Serial>()
+  var pending: List<Serial> = [inner else return seen]
+  spec var unseen = SpecSet.of(@plans.keys())
+  while pending.pop() is some(serial) {
+    invariant every waiting in pending { @plans.has(waiting) }
+    invariant inner is some(first) and (seen.has(first) or pending.has(first))
+    invariant every above, plan in @plans {
+      every below in plan.dependents {
+        seen.has(above) or pending.has(above) or not seen.has(below)
+      }
+    }
+
+    invariant every other, _ in @plans { seen.has(other) or unseen.has(other) }
+    decreases (unseen.size(), pending.size)
+
+    if seen.has(serial) { continue }
+    seen.add(serial)
+    spec unseen = unseen.without(serial)
+    if @positions.all[serial].parent is some(above) { pending.push(above) }
+    if @plans[serial].move?.to is some(above) { pending.push(above) }
+  }
+
+  seen
 }
 
-// Replaces any move that's waiting. The new parent mustn't be within the component.
-pub fn Planner.move(edit self, serial: Serial, parent: Serial?) {
+// Replaces any move that's waiting, unless the new parent is within the component. Returns whether
+// it did.
+pub fn Planner.move(edit self, serial: Serial, parent: Serial?) -> Bool {
   proved require @is_settled() and @is_staying(serial)
-  proved require if parent is some(above) { @is_staying(above) and above != serial }
+  proved require if parent is some(above) { @is_staying(above) }
   claim @is_settled()
+  claim result or identical(self, old self)
+
+  lineage = @lineage(parent)
+  if lineage.has(serial) { return false }
+  @layers.raise(proof_only(SpecSet.of(lineage.keys())))
+  prove if parent is some(above) { @layers.depth(above) < @layers.depth(serial) }
 
   @cancel_move(serial)
   if parent != @positions.all[serial].parent {
@@ -177,6 +205,7 @@ pub fn Planner.move(edit self, serial: Serial, parent: Serial?) {
   }
 
   @reconsider(serial)
+  true
 }
 
 fn Planner.cancel_move(edit self, serial: Serial) {
@@ -199,13 +228,18 @@ fn Planner.cancel_move(edit self, serial: Serial) {
 pub fn Planner.detach(edit self, root: Serial) {
   proved require @is_settled() and @plans.has(root)
   claim @is_settled()
+  claim terminates
 
   var pending: List<Serial> = [root]
+  spec var unmarked = SpecSet.of(@plans.keys())
   while pending.pop() is some(serial) {
     invariant every waiting in pending { @plans.has(waiting) }
     invariant every other, plan in @plans { @shares_fate(other, plan) or pending.has(other) }
+    invariant every other, plan in @plans { plan.is_detaching or unmarked.has(other) }
+    decreases (unmarked.size(), pending.size)
 
     if @plans[serial].is_detaching { continue }
+    spec unmarked = unmarked.without(serial)
     dependents = @plans[serial].dependents
     for dependent in dependents {
       invariant every waiting in pending { @plans.has(waiting) }
@@ -370,20 +404,51 @@ fn Planner.is_favored_under(self, serial: Serial, parent: Serial?) -> Bool {
 fn Planner.reconsider(edit self, changed: Serial) {
   proved require @detaches_whole_subtrees()
   claim @is_settled()
+  claim terminates
 
   @stale.push_back(changed)
+
+  // This ends, since a component is removed or moved at most once, and in between each round of the
+  // queue is deeper than the last.
+  spec var present = SpecSet.of(@plans.keys()), unmoved = present, depth = 0, round = @stale.size
   while @stale.pop_front() is some(serial) {
     invariant @detaches_whole_subtrees()
+    invariant every other, plan in @plans {
+      present.has(other) and (plan.move is none or unmoved.has(other))
+    }
+
+    invariant 0 <= round <= @stale.size and depth < @layers.count()
+    invariant @is_queued_in_rounds(depth, round)
+    decreases (present.size(), unmoved.size(), @layers.count() - depth, round)
+
+    spec depth += if round == 0 { 1 } else { 0 }
+    spec round = if round == 0 { @stale.size } else { round - 1 }
+    prove @layers.depth(serial) >= depth and @is_queued_in_rounds(depth, round)
 
     // A component may be queued more than once, and have been removed on an earlier turn.
-    if not @plans.has(serial) or @try_remove(serial) { continue }
+    if not @plans.has(serial) { continue }
+    if @try_remove(serial) {
+      spec present = present.without(serial)
+      spec depth = 0
+      spec round = @stale.size
+      continue
+    }
 
+    spec was_moving = @plans[serial].move is not none
     @try_move(serial)
+    spec has_moved = was_moving and @plans[serial].move is none
+    spec unmoved = if has_moved { unmoved.without(serial) } else { unmoved }
+    spec depth = if has_moved { 0 } else { depth }
+    spec round = if has_moved { @stale.size } else { round }
+    prove @layers.depth(serial) >= depth and @is_queued_in_rounds(depth, round)
+
     @maybe_ready.add(serial)
     target = @target_of(serial)
     if target != @plans[serial].target {
       @plans[serial].target = target
+      prove every dependent in @plans[serial].dependents.keys() { @layers.depth(dependent) > depth }
       @mark_dependents(serial)
+      prove @is_queued_in_rounds(depth, round)
     }
   }
 }
@@ -391,6 +456,7 @@ fn Planner.reconsider(edit self, changed: Serial) {
 fn Planner.mark_dependents(edit self, serial: Serial) {
   proved require @plans.has(serial)
   claim @has_same_components(old self)
+  claim @stale.items() == (old @stale).items() + @plans[serial].dependents.keys()
 
   for dependent in @plans[serial].dependents { @stale.push_back(dependent) }
 }
@@ -421,6 +487,9 @@ fn Planner.target_of(self, serial: Serial) -> Height {
 fn Planner.try_move(edit self, serial: Serial) {
   proved require @plans.has(serial) and @detaches_whole_subtrees()
   claim @detaches_whole_subtrees() and @plans.has(serial)
+  claim identical(self, old self)
+    or ((old @plans)[serial].move is not none and @plans[serial].move is none)
+  claim @follows(old self)
 
   move = @plans[serial].move else return
   position = @positions.all[serial]
@@ -438,6 +507,8 @@ fn Planner.try_move(edit self, serial: Serial) {
 fn Planner.try_remove(edit self, serial: Serial) -> Bool {
   proved require @plans.has(serial) and @detaches_whole_subtrees()
   claim @detaches_whole_subtrees() and result == not @plans.has(serial)
+  claim result or identical(self, old self)
+  claim @follows(old self)
 
   if not @plans[serial].is_detaching { return false }
   parent = @positions.all[serial].parent
@@ -503,4 +574,20 @@ spec fn Plan.has_same_state(self, other: Plan) -> Bool {
     and @running == other.running
     and @failed == other.failed
     and @is_detaching == other.is_detaching
+}
+
+// Whether nothing has happened since, except that components have moved or been removed.
+spec fn Planner.follows(self, before: Planner) -> Bool {
+  every serial, plan in @plans {
+    before.plans.get(serial) is some(earlier)
+      and plan.has_same_state(earlier)
+      and (plan.move is none or plan.move == earlier.move)
+  }
+}
+
+// Whether the first `round` entries of the queue are at least this deep, and the rest are deeper.
+spec fn Planner.is_queued_in_rounds(self, depth: Int, round: Int) -> Bool {
+  every i, serial in @stale.items() {
+    @layers.depth(serial) >= depth and (i < round or @layers.depth(serial) > depth)
+  }
 }

@@ -14,7 +14,7 @@ test "nothing is kept of a component that has been detached" {
   for serial in [window, tab] { planner.set_desired(serial, 2) }
   planner.run()
 
-  planner.move(tab, tray)
+  expect planner.move(tab, tray)
   for serial in [tray, window] { planner.detach(serial) }
   planner.run()
   expect planner.take_removed() == [tray, tab, window]
