@@ -51,7 +51,7 @@ pub type Planner {
   stale: Deque<Serial> = Deque(),
   // The components that may have become ready for a step since the last were handed out.
   maybe_ready: Set<Serial> = Set(),
-  removed: List<Serial> = [],
+  pub readonly removed: List<Serial> = [],
   attached_count: Int = 0,
   wish_count: Int = 0,
   step_count: Int = 0,
@@ -60,6 +60,10 @@ pub type Planner {
   // Each component has both a position and a plan, and its serial is never used again.
   claim every serial: Serial { @plans.has(serial) == @positions.all.has(serial) }
   claim every serial, _ in @plans { serial <= @attached_count }
+  claim every serial in @removed { not @plans.has(serial) and serial <= @attached_count }
+  claim every j in 0..@removed.size {
+    every i in 0..j { @removed[i] != @removed[j] }
+  }
   claim every serial in @maybe_ready { @plans.has(serial) }
   // A plan's running step is the one that was begun at its position.
   claim every serial, plan in @plans {
@@ -215,8 +219,11 @@ fn Planner.cancel_move(edit self, serial: Serial) {
   claim every other, plan in @plans {
     (old @plans).get(other) is some(before)
       and plan.has_same_state(before)
+      and plan.target == before.target
       and plan.move == if other == serial { none } else { before.move }
   }
+
+  claim @has_kept_the_queue(old self)
 
   move = @plans[serial].move.take() else return
   unlink(edit @plans, serial, move.to)
@@ -235,44 +242,65 @@ pub fn Planner.detach(edit self, root: Serial) {
   while pending.pop() is some(serial) {
     invariant every waiting in pending { @plans.has(waiting) }
     invariant every other, plan in @plans { @shares_fate(other, plan) or pending.has(other) }
+    invariant every other, plan in @plans { @is_at_rest(other, plan) or @stale.items().has(other) }
     invariant every other, plan in @plans { plan.is_detaching or unmarked.has(other) }
     decreases (unmarked.size(), pending.size)
 
     if @plans[serial].is_detaching { continue }
     spec unmarked = unmarked.without(serial)
-    dependents = @plans[serial].dependents
-    for dependent in dependents {
-      invariant every waiting in pending { @plans.has(waiting) }
-      invariant every other, plan in @plans {
-        other == serial or @shares_fate(other, plan) or pending.has(other)
-      }
-
-      invariant every other in dependents {
-        _rest.has(other) or @destination_of(other) != serial or pending.has(other)
-      }
-
-      if @destination_of(dependent) == serial { pending.push(dependent) }
-    }
-
+    pending.append(@bound_for(serial))
     prove every other, plan in @plans {
       other == serial
         or pending.has(other)
-        or (@shares_fate(other, plan) and @destination_of(other) != serial)
+        or (@shares_fate(other, plan) and @facts(other)?.destination != serial)
     }
 
-    @cancel_move(serial)
-    @withdraw(serial)
-    prove every other, plan in @plans {
-      other == serial
-        or pending.has(other)
-        or (@shares_fate(other, plan) and @destination_of(other) != serial)
-    }
-
-    @plans[serial].is_detaching = true
-    @stale.push_back(serial)
+    @mark_detaching(serial)
   }
 
   @reconsider(root)
+}
+
+// The components that will be a parent's children once every move has happened.
+fn Planner.bound_for(self, parent: Serial) -> List<Serial> {
+  proved require @plans.has(parent)
+  claim every serial in result { @facts(serial)?.destination == parent }
+  claim every serial, _ in @plans { @facts(serial)?.destination != parent or result.has(serial) }
+
+  dependents = @plans[parent].dependents
+  var bound = List<Serial>()
+  for dependent in dependents {
+    invariant every serial in bound { @facts(serial)?.destination == parent }
+    invariant every serial in dependents {
+      _rest.has(serial) or @facts(serial)?.destination != parent or bound.has(serial)
+    }
+
+    if @destination_of(dependent) == parent { bound.push(dependent) }
+  }
+
+  bound
+}
+
+fn Planner.mark_detaching(edit self, serial: Serial) {
+  proved require @plans.has(serial)
+  claim identical(@positions, old @positions)
+  claim every other: Serial { @plans.has(other) == (old @plans).has(other) }
+  claim every other, plan in @plans {
+    (old @plans).get(other) is some(before)
+      and plan.target == before.target
+      and if other == serial {
+        plan.move is none and plan.has_same_state(Plan { ..before, is_detaching: true })
+      } else {
+        plan.move == before.move and plan.has_same_state(before)
+      }
+  }
+
+  claim @stale.items().has(serial) and @has_kept_the_queue(old self)
+
+  @cancel_move(serial)
+  @withdraw(serial)
+  @plans[serial].is_detaching = true
+  @stale.push_back(serial)
 }
 
 // Returns the components that have been removed since the last call, children before parents.
@@ -402,8 +430,9 @@ fn Planner.is_favored_under(self, serial: Serial, parent: Serial?) -> Bool {
 
 // Brings a component's plan up to date, and then every plan that depends on it.
 fn Planner.reconsider(edit self, changed: Serial) {
-  proved require @detaches_whole_subtrees()
+  proved require @detaches_whole_subtrees() and @has_queued_the_outdated(changed)
   claim @is_settled()
+  claim @follows(old self)
   claim terminates
 
   @stale.push_back(changed)
@@ -412,7 +441,8 @@ fn Planner.reconsider(edit self, changed: Serial) {
   // queue is deeper than the last.
   spec var present = SpecSet.of(@plans.keys()), unmoved = present, depth = 0, round = @stale.size
   while @stale.pop_front() is some(serial) {
-    invariant @detaches_whole_subtrees()
+    invariant @detaches_whole_subtrees() and @has_queued_the_outdated(none)
+    invariant @follows(old self)
     invariant every other, plan in @plans {
       present.has(other) and (plan.move is none or unmoved.has(other))
     }
@@ -451,6 +481,10 @@ fn Planner.reconsider(edit self, changed: Serial) {
       prove @is_queued_in_rounds(depth, round)
     }
   }
+
+  prove every serial, plan in @plans { @is_at_rest(serial, plan) } by {
+    nothing_lingers(self, serial)
+  }
 }
 
 fn Planner.mark_dependents(edit self, serial: Serial) {
@@ -485,10 +519,13 @@ fn Planner.target_of(self, serial: Serial) -> Height {
 
 // Carries out a component's move, if it has one and there's room under the new parent by now.
 fn Planner.try_move(edit self, serial: Serial) {
-  proved require @plans.has(serial) and @detaches_whole_subtrees()
-  claim @detaches_whole_subtrees() and @plans.has(serial)
+  proved require @plans.has(serial)
+    and @detaches_whole_subtrees()
+    and @has_queued_the_outdated(serial)
+  claim @detaches_whole_subtrees() and @plans.has(serial) and @has_queued_the_outdated(serial)
   claim identical(self, old self)
     or ((old @plans)[serial].move is not none and @plans[serial].move is none)
+  claim @plans[serial].move is none or @is_on_ladder(serial)
   claim @follows(old self)
 
   move = @plans[serial].move else return
@@ -505,9 +542,15 @@ fn Planner.try_move(edit self, serial: Serial) {
 }
 
 fn Planner.try_remove(edit self, serial: Serial) -> Bool {
-  proved require @plans.has(serial) and @detaches_whole_subtrees()
+  proved require @plans.has(serial)
+    and @detaches_whole_subtrees()
+    and @has_queued_the_outdated(serial)
   claim @detaches_whole_subtrees() and result == not @plans.has(serial)
-  claim result or identical(self, old self)
+  claim if result { @has_queued_the_outdated(none) } else { identical(self, old self) }
+  claim if not result and @plans[serial].is_detaching {
+    @is_on_ladder(serial) or not @plans[serial].dependents.is_empty()
+  }
+
   claim @follows(old self)
 
   if not @plans[serial].is_detaching { return false }
@@ -531,7 +574,50 @@ fn unlink(edit plans: Map<Serial, Plan>, serial: Serial, parent: Serial?) {
 // The claims above are written in terms of these definitions.
 
 // What holds between calls, though not always partway through one.
-pub spec fn Planner.is_settled(self) -> Bool { @detaches_whole_subtrees() }
+pub spec fn Planner.is_settled(self) -> Bool {
+  @detaches_whole_subtrees() and every serial, plan in @plans { @is_at_rest(serial, plan) }
+}
+
+// A move or a detach only waits for a component that's on the ladder.
+spec fn Planner.is_at_rest(self, serial: Serial, plan: Plan) -> Bool {
+  plan.respects_limits()
+    and (@is_on_ladder(serial) or (plan.move is none and not plan.is_detaching))
+}
+
+// The same, except that a detach may also be waiting for what's inside the component.
+spec fn Planner.is_up_to_date(self, serial: Serial, plan: Plan) -> Bool {
+  plan.respects_limits()
+    and (@is_on_ladder(serial)
+      or (plan.move is none and (not plan.is_detaching or not plan.dependents.is_empty())))
+}
+
+spec fn Planner.has_queued_the_outdated(self, except: Serial?) -> Bool {
+  every serial, plan in @plans {
+    serial == except or @is_up_to_date(serial, plan) or @stale.items().has(serial)
+  }
+}
+
+spec fn Plan.respects_limits(self) -> Bool {
+  @target <= @desired and @target <= @cap and (@target == 0 or not @is_detaching)
+}
+
+spec fn Planner.is_on_ladder(self, serial: Serial) -> Bool {
+  @positions.all.get(serial) is some(position)
+    and (position.height > 0 or position.running is not none)
+}
+
+// A component that's off the ladder has only such children, so it can't be waiting for them.
+proof fn nothing_lingers(planner: Planner, serial: Serial) {
+  require planner.detaches_whole_subtrees()
+  require every other, plan in planner.plans { planner.is_up_to_date(other, plan) }
+  claim if planner.plans.get(serial) is some(plan) { planner.is_at_rest(serial, plan) }
+  decreases planner.layers.count() - planner.layers.depth(serial)
+
+  if planner.plans.get(serial) is some(plan) and plan.dependents.keys().first() is some(child) {
+    prove plan.dependents.has(child)
+    nothing_lingers(planner, child)
+  }
+}
 
 pub spec fn Planner.is_staying(self, serial: Serial) -> Bool {
   @plans.get(serial) is some(plan) and not plan.is_detaching
@@ -564,7 +650,13 @@ spec fn depends_on(
 }
 
 spec fn Planner.has_same_components(self, before: Planner) -> Bool {
-  identical(@plans, before.plans) and identical(@positions, before.positions)
+  identical(@plans, before.plans)
+    and identical(@positions, before.positions)
+    and @has_kept_the_queue(before)
+}
+
+spec fn Planner.has_kept_the_queue(self, before: Planner) -> Bool {
+  every serial in before.stale.items() { @stale.items().has(serial) }
 }
 
 // Whether two plans differ in nothing but their targets and their links to other components.
@@ -576,12 +668,49 @@ spec fn Plan.has_same_state(self, other: Plan) -> Bool {
     and @is_detaching == other.is_detaching
 }
 
-// Whether nothing has happened since, except that components have moved or been removed.
+// Whether nothing has happened since, except for moves and removals that were waiting.
 spec fn Planner.follows(self, before: Planner) -> Bool {
-  every serial, plan in @plans {
-    before.plans.get(serial) is some(earlier)
-      and plan.has_same_state(earlier)
-      and (plan.move is none or plan.move == earlier.move)
+  @positions.top == before.positions.top
+    and (every serial: Serial { @knows(serial) == before.knows(serial) })
+    and (every serial, plan in @plans {
+      @facts(serial) == before.facts(serial)
+        and (plan.move is none or before.plans.get(serial)?.move is not none)
+    })
+    and every serial, plan in before.plans {
+      @plans.has(serial) or (plan.is_detaching and not before.is_on_ladder(serial))
+    }
+}
+
+// Whether a component is attached, or has been removed but not yet returned by take_removed.
+pub spec fn Planner.knows(self, serial: Serial) -> Bool {
+  @plans.has(serial) or @removed.has(serial)
+}
+
+// All that the caller has said of a component, and where its steps have brought it.
+pub data Facts {
+  // The parent that it has, or will have once it has moved.
+  destination: Serial?,
+  group: Text?,
+  desired: Height = 0,
+  cap: Height,
+  is_detaching: Bool = false,
+  height: Height = 0,
+  running: Step? = none,
+  failed: Step? = none,
+}
+
+pub spec fn Planner.facts(self, serial: Serial) -> Facts? {
+  plan = try @plans.get(serial)
+  position = try @positions.all.get(serial)
+  Facts {
+    destination: if plan.move is some(move) { move.to } else { position.parent },
+    group: position.group,
+    desired: plan.desired,
+    cap: plan.cap,
+    is_detaching: plan.is_detaching,
+    height: position.height,
+    running: plan.running,
+    failed: plan.failed,
   }
 }
 
