@@ -107,14 +107,17 @@ pub type Planner {
   }
 
 pub fn Planner.new(top: Top) -> Planner {
-  claim result.is_settled()
+  claim result.is_settled() and result.positions.top == top
+  claim every serial: Serial { not result.knows(serial) }
 
   Planner { positions: Positions.new(top) }
 }
 
 pub fn Planner.attach(edit self, parent: Serial?, group: Text?) -> Serial {
   proved require @is_settled() and if parent is some(above) { @is_staying(above) }
-  claim @is_settled()
+  claim @is_settled() and @changed_only(result, old self)
+  claim not (old self).knows(result)
+  claim @facts(result) == Facts { destination: parent, group, cap: @positions.top }
 
   @attached_count += 1
   serial = @attached_count
@@ -127,7 +130,8 @@ pub fn Planner.attach(edit self, parent: Serial?, group: Text?) -> Serial {
 
 pub fn Planner.set_desired(edit self, serial: Serial, desired: Height) {
   proved require @is_settled() and @plans.has(serial) and desired <= @positions.top
-  claim @is_settled()
+  claim @is_settled() and @changed_only(serial, old self)
+  claim (old self).facts(serial) is some(before) and @facts(serial) == Facts { ..before, desired }
 
   @wish_count += 1
   rank = @wish_count
@@ -139,7 +143,8 @@ pub fn Planner.set_desired(edit self, serial: Serial, desired: Height) {
 
 pub fn Planner.set_cap(edit self, serial: Serial, cap: Height) {
   proved require @is_settled() and @plans.has(serial)
-  claim @is_settled()
+  claim @is_settled() and @changed_only(serial, old self)
+  claim (old self).facts(serial) is some(before) and @facts(serial) == Facts { ..before, cap }
 
   @revise(serial, (edit plan) => plan.cap = cap)
 }
@@ -147,7 +152,9 @@ pub fn Planner.set_cap(edit self, serial: Serial, cap: Height) {
 pub fn Planner.retry(edit self, serial: Serial) {
   require @plans.has(serial)
   proved require @is_settled()
-  claim @is_settled()
+  claim @is_settled() and @changed_only(serial, old self)
+  claim (old self).facts(serial) is some(before)
+    and @facts(serial) == Facts { ..before, failed: none }
 
   @revise(serial, (edit plan) => plan.failed = none)
 }
@@ -192,8 +199,13 @@ fn Planner.lineage(self, inner: Serial?) -> Set<Serial> {
 pub fn Planner.move(edit self, serial: Serial, parent: Serial?) -> Bool {
   proved require @is_settled() and @is_staying(serial)
   proved require if parent is some(above) { @is_staying(above) }
-  claim @is_settled()
-  claim result or identical(self, old self)
+  claim @is_settled() and @changed_only(serial, old self)
+  claim if result {
+    (old self).facts(serial) is some(before)
+      and @facts(serial) == Facts { ..before, destination: parent }
+  } else {
+    parent is not none and identical(self, old self)
+  }
 
   lineage = @lineage(parent)
   if lineage.has(serial) { return false }
@@ -234,13 +246,19 @@ fn Planner.cancel_move(edit self, serial: Serial) {
 // that's moving shares the fate of its new parent, as it would if it had moved at once.
 pub fn Planner.detach(edit self, root: Serial) {
   proved require @is_settled() and @plans.has(root)
-  claim @is_settled()
+  claim @is_settled() and not @is_staying(root)
+  claim @only_detached(root, old self)
   claim terminates
 
   var pending: List<Serial> = [root]
   spec var unmarked = SpecSet.of(@plans.keys())
   while pending.pop() is some(serial) {
-    invariant every waiting in pending { @plans.has(waiting) }
+    invariant every waiting in pending {
+      @plans.has(waiting) and @goes_with(root, waiting, old self)
+    }
+
+    invariant @plans.has(root) and (pending.has(root) or not @is_staying(root))
+    invariant @only_detached(root, old self)
     invariant every other, plan in @plans { @shares_fate(other, plan) or pending.has(other) }
     invariant every other, plan in @plans { @is_at_rest(other, plan) or @stale.items().has(other) }
     invariant every other, plan in @plans { plan.is_detaching or unmarked.has(other) }
@@ -309,12 +327,14 @@ pub fn Planner.take_removed(edit self) -> List<Serial> { replace(edit @removed, 
 // Starts every step that's wanted and safe, in the order that the components were attached.
 pub fn Planner.next_steps(edit self) -> List<Step> {
   proved require @is_settled()
-  claim @is_settled()
+  claim @is_settled() and @only_began(result, old self)
 
   // Clearing the set would keep its memory, and make each later call pay for the largest batch.
   serials = replace(edit @maybe_ready, Set()).keys().sorted()
   var steps = List<Step>()
   for serial in serials {
+    invariant @is_settled() and @only_began(steps, old self)
+
     if @start_step(serial) is some(step) { steps.push(step) }
   }
 
@@ -322,7 +342,13 @@ pub fn Planner.next_steps(edit self) -> List<Step> {
 }
 
 fn Planner.start_step(edit self, serial: Serial) -> Step? {
-  proved require @plans.has(serial)
+  proved require @is_settled() and @plans.has(serial)
+  claim @is_settled() and @changed_only(serial, old self)
+  claim if result is some(step) {
+    step.serial == serial and @began(step, old self)
+  } else {
+    @facts(serial) == (old self).facts(serial)
+  }
 
   height = @positions.all[serial].height
   target = @plans[serial].target
@@ -345,11 +371,27 @@ pub fn Planner.is_running(self, step: Step) -> Bool {
 
 pub fn Planner.finish(edit self, step: Step, outcome: Outcome) {
   proved require @is_settled() and @is_running(step)
-  claim @is_settled()
+  spec height = if (outcome == :completed) == (step.direction == :enter) {
+    step.height
+  } else {
+    step.height - 1
+  }
+
+  claim @is_settled() and @changed_only(step.serial, old self) and @knows(step.serial)
+  claim (old self).facts(step.serial) is some(before) and match @facts(step.serial) {
+    none => before.is_detaching and height == 0
+    some(after) => after.height == height
+      and after.running is none
+      and after.failed == (if outcome == :failed { step } else { none })
+      and after.has_same_wishes(before)
+  }
 
   serial = step.serial
   @positions.finish(serial, outcome)
   @plans[serial].running = none
+  prove @changed_only(serial, old self) and @positions.all[serial].height == height
+  prove @detaches_whole_subtrees()
+  prove every other, plan in @plans { other == serial or @is_at_rest(other, plan) }
 
   // Ending up on the step's rung lets children follow, and ending up below it lets the parent down.
   if @positions.all[serial].height == step.height {
@@ -430,9 +472,16 @@ fn Planner.is_favored_under(self, serial: Serial, parent: Serial?) -> Bool {
 
 // Brings a component's plan up to date, and then every plan that depends on it.
 fn Planner.reconsider(edit self, changed: Serial) {
-  proved require @detaches_whole_subtrees() and @has_queued_the_outdated(changed)
-  claim @is_settled()
-  claim @follows(old self)
+  proved require @detaches_whole_subtrees()
+    and @has_queued_the_outdated(changed)
+    and @plans.has(changed)
+  claim @is_settled() and @follows(old self) and @knows(changed)
+  claim if every serial, plan in old @plans {
+    serial == changed or (old self).is_at_rest(serial, plan)
+  } {
+    @changed_only(changed, old self)
+  }
+
   claim terminates
 
   @stale.push_back(changed)
@@ -672,13 +721,20 @@ spec fn Plan.has_same_state(self, other: Plan) -> Bool {
 spec fn Planner.follows(self, before: Planner) -> Bool {
   @positions.top == before.positions.top
     and (every serial: Serial { @knows(serial) == before.knows(serial) })
-    and (every serial, plan in @plans {
+    and (every serial: Serial {
       @facts(serial) == before.facts(serial)
-        and (plan.move is none or before.plans.get(serial)?.move is not none)
+        or (not @plans.has(serial) and before.is_removable(serial))
     })
-    and every serial, plan in before.plans {
-      @plans.has(serial) or (plan.is_detaching and not before.is_on_ladder(serial))
+    and every serial, plan in @plans {
+      plan.move is none or before.plans.get(serial)?.move is not none
     }
+}
+
+spec fn Planner.is_removable(self, serial: Serial) -> Bool {
+  @facts(serial) is some(facts)
+    and facts.is_detaching
+    and facts.height == 0
+    and facts.running is none
 }
 
 // Whether a component is attached, or has been removed but not yet returned by take_removed.
@@ -697,6 +753,65 @@ pub data Facts {
   height: Height = 0,
   running: Step? = none,
   failed: Step? = none,
+}
+
+pub spec fn Facts.has_same_wishes(self, other: Facts) -> Bool {
+  self == Facts { ..other, height: @height, running: @running, failed: @failed }
+}
+
+pub spec fn Planner.changed_only(self, serial: Serial, before: Planner) -> Bool {
+  @positions.top == before.positions.top and every other: Serial {
+    other == serial
+      or (@facts(other) == before.facts(other) and @knows(other) == before.knows(other))
+  }
+}
+
+// Whether a step is now running for a component that had none, and is one that it may take.
+pub spec fn Planner.began(self, step: Step, before: Planner) -> Bool {
+  before.facts(step.serial) is some(idle)
+    and idle.running is none
+    and @facts(step.serial) == Facts { ..idle, running: step }
+    and if step.direction == :enter {
+      step.height <= idle.desired and step.height <= idle.cap and not idle.is_detaching
+    }
+}
+
+// Whether these steps have begun, each for another component, and nothing else has happened.
+pub spec fn Planner.only_began(self, steps: [Step], before: Planner) -> Bool {
+  @positions.top == before.positions.top
+    and (every step in steps { @began(step, before) })
+    and (every j in 0..steps.size {
+      every i in 0..j { steps[i].serial != steps[j].serial }
+    })
+    and every serial: Serial {
+      @knows(serial) == before.knows(serial)
+        and (@facts(serial) == before.facts(serial) or any step in steps { step.serial == serial })
+    }
+}
+
+// Whether nothing has happened since, except to a component and what's inside it. Those keep their
+// heights and their steps, and are only gone if they were off the ladder.
+pub spec fn Planner.only_detached(self, root: Serial, before: Planner) -> Bool {
+  @positions.top == before.positions.top
+    and (every serial: Serial { @knows(serial) == before.knows(serial) })
+    and every serial: Serial {
+      @facts(serial) == before.facts(serial)
+        or (before.facts(serial) is some(earlier)
+          and not @is_staying(serial)
+          and @goes_with(root, serial, before)
+          and match @facts(serial) {
+            none => earlier.height == 0 and earlier.running is none
+            some(now) => now.height == earlier.height and now.running == earlier.running
+          })
+    }
+}
+
+// Whether a component is the root of a detach, is bound for a parent that's being detached, or was
+// being detached already.
+spec fn Planner.goes_with(self, root: Serial, serial: Serial, before: Planner) -> Bool {
+  serial == root
+    or not before.is_staying(serial)
+    or (before.facts(serial)?.destination is some(above) and not @is_staying(above))
 }
 
 pub spec fn Planner.facts(self, serial: Serial) -> Facts? {
