@@ -5,8 +5,10 @@
 
 pub module
 
+must only panic explicitly
 must terminate
 
+import ./src/names { Names }
 import ./src/planner { Planner }
 import ./src/positions { Height, Serial }
 
@@ -64,22 +66,33 @@ Refusal is Shown {
 pub type Tree<Id: Key + Copy + Owned, Stage: Key + Copy + Owned> {
   pub readonly ladder: List<Stage>,
   heights: Map<Stage, Height>,
-  serials: Map<Id, Serial>,
-  ids: Map<Serial, Id>,
+  names: Names<Id>,
   planner: Planner,
 }
   claim @planner.is_settled()
-  claim every _, height in @heights { height <= @planner.positions.top }
+  // Each stage's height is its place on the ladder, counted from 1.
+  claim @ladder.size == @planner.positions.top
+  claim every index, stage in @ladder { @heights.get(stage) == index + 1 }
+  claim every stage, height in @heights { @ladder.get(height - 1) == stage }
+  // Just the attached components have ids, so none is removed without the caller being told.
+  claim every serial: Serial {
+    @names.ids.has(serial) == @planner.plans.has(serial) and not @planner.removed.has(serial)
+  }
 
 // Makes an empty tree. The ladder lists the stages from the lowest to the top.
 pub fn Tree.new(ladder: [Stage]) -> Tree<Id, Stage> fails Refusal {
   if ladder.is_empty() { fail :empty_ladder }
   var heights = Map<Stage, Height>()
   for index, stage in ladder {
+    invariant every i in 0..index { heights.get(ladder[i]) == i + 1 }
+    invariant every earlier, height in heights {
+      height <= index and ladder.get(height - 1) == earlier
+    }
+
     if heights.put(stage, index + 1) is not none { fail :repeated_stage }
   }
 
-  Tree { ladder, heights, serials: Map(), ids: Map(), planner: Planner.new(ladder.size) }
+  Tree { ladder, heights, names: Names<Id>.new(), planner: Planner.new(ladder.size) }
 }
 
 // Adds a component, which stays off until you set its desired level. With no parent it's a root,
@@ -88,8 +101,7 @@ pub fn Tree.new(ladder: [Stage]) -> Tree<Id, Stage> fails Refusal {
 pub fn Tree.attach(edit self, id: Id, parent: Id? = none, group: Text? = none) fails Refusal {
   if @has(id) { fail :already_attached }
   serial = @planner.attach(@parent_serial(parent), group)
-  @serials[id] = serial
-  @ids[serial] = id
+  @names.add(id, serial)
 }
 
 // Sets the level that a component heads for, as far as its parent allows. A step that's running
@@ -127,7 +139,7 @@ pub fn Tree.move(edit self, id: Id, parent: Id?) fails Refusal {
 // Returns the components that are gone at once, children first. The rest are returned by report.
 pub fn Tree.detach(edit self, id: Id) -> ignorable List<Id> fails Refusal {
   @planner.detach(@staying_serial(id))
-  @forget_removed()
+  @names.forget(@planner.take_removed())
 }
 
 // Returns the steps to perform now, which count as running from here on and aren't returned again.
@@ -146,13 +158,13 @@ pub fn Tree.report(edit self, step: Step<Id, Stage>, outcome: Outcome) -> ignora
     fails Refusal {
   if not @is_running(step) { fail :not_running }
   @planner.finish(step.planned, outcome)
-  @forget_removed()
+  @names.forget(@planner.take_removed())
 }
 
 // Forgets a component's failed step, if it has one, so that it's handed out again if it's wanted.
 pub fn Tree.retry(edit self, id: Id) fails Refusal { @planner.retry(@serial_of(id)) }
 
-pub fn Tree.has(self, id: Id) -> Bool { @serials.has(id) }
+pub fn Tree.has(self, id: Id) -> Bool { @names.serials.has(id) }
 
 // Returns the level that a component's completed steps have brought it to.
 pub fn Tree.level(self, id: Id) -> Level<Stage> fails Refusal {
@@ -164,7 +176,7 @@ pub fn Tree.status(self, id: Id) -> Status<Id, Stage> fails Refusal {
   position = @planner.positions.all[serial]
   plan = @planner.plans[serial]
   Status {
-    parent: position.parent.map(parent => @ids[parent]),
+    parent: position.parent.map(parent => @names.ids[parent]),
     is_moving: plan.move is not none,
     is_detaching: plan.is_detaching,
     level: @level_at(position.height),
@@ -181,7 +193,7 @@ fn Tree.is_running(self, step: Step<Id, Stage>) -> Bool {
 }
 
 fn Tree.serial_of(self, id: Id) -> Serial fails Refusal {
-  @serials.get(id) else fail :unknown_component
+  @names.serials.get(id) else fail :unknown_component
 }
 
 fn Tree.staying_serial(self, id: Id) -> Serial fails Refusal {
@@ -192,21 +204,9 @@ fn Tree.staying_serial(self, id: Id) -> Serial fails Refusal {
 
 fn Tree.parent_serial(self, parent: Id?) -> Serial? fails Refusal {
   id = try parent
-  serial = @serials.get(id) else fail :unknown_parent
+  serial = @names.serials.get(id) else fail :unknown_parent
   if @planner.plans[serial].is_detaching { fail :parent_detaching }
   serial
-}
-
-// Only a detach or a report can leave a detached component off the ladder with no children.
-fn Tree.forget_removed(edit self) -> List<Id> {
-  var gone = List<Id>()
-  for serial in @planner.take_removed() {
-    id = @ids.swap_remove(serial) else panic("every attached component has an id")
-    @serials.swap_remove(id)
-    gone.push(id)
-  }
-
-  gone
 }
 
 fn Tree.height_of(self, level: Level<Stage>) -> Height fails Refusal {
@@ -217,12 +217,16 @@ fn Tree.height_of(self, level: Level<Stage>) -> Height fails Refusal {
 }
 
 fn Tree.level_at(self, height: Height) -> Level<Stage> {
+  proved require height <= @ladder.size
+
   if height == 0 { :off } else { :at(@ladder[height - 1]) }
 }
 
 fn Tree.named_step(self, planned: planner.Step) -> Step<Id, Stage> {
+  proved require @names.ids.has(planned.serial) and 1 <= planned.height <= @ladder.size
+
   Step {
-    component: @ids[planned.serial],
+    component: @names.ids[planned.serial],
     direction: planned.direction,
     stage: @ladder[planned.height - 1],
     planned,

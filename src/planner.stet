@@ -2,9 +2,6 @@
 //
 // Each component has a target, which is the height that it's heading for. A change only visits the
 // components that it could affect, so reporting one step doesn't cost a pass over the whole tree.
-
-must only panic explicitly
-
 import ./contenders { Contenders, Rank }
 import ./layers { Layers }
 import ./positions { Direction, Height, Outcome, Positions, Seat, Serial, Top }
@@ -150,8 +147,7 @@ pub fn Planner.set_cap(edit self, serial: Serial, cap: Height) {
 }
 
 pub fn Planner.retry(edit self, serial: Serial) {
-  require @plans.has(serial)
-  proved require @is_settled()
+  proved require @is_settled() and @plans.has(serial)
   claim @is_settled() and @changed_only(serial, old self)
   claim (old self).facts(serial) is some(before)
     and @facts(serial) == Facts { ..before, failed: none }

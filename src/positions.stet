@@ -172,6 +172,8 @@ pub fn Positions.reparent(edit self, serial: Serial, parent: Serial?) -> Bool {
 
 // Whether a component's parent and siblings leave room for it in this position.
 fn Positions.has_room(self, serial: Serial, position: Position) -> Bool {
+  proved require if position.parent is some(parent) { @all.has(parent) }
+
   ceiling = if position.parent is some(parent) { @all[parent].lowest() } else { @top }
   if position.highest() > ceiling { return false }
   seat = position.held_seat(@top) else return true
@@ -199,8 +201,10 @@ fn Index.add(edit self, serial: Serial, position: Position, top: Top) {
 }
 
 fn Index.remove(edit self, position: Position, top: Top) {
+  proved require @children_on.has(position.rung())
+
   rung = position.rung()
-  if @children_on[rung] == 1 { @children_on.swap_remove(rung) } else { @children_on[rung] -= 1 }
+  if @children_on[rung] > 1 { @children_on[rung] -= 1 } else { @children_on.swap_remove(rung) }
   if position.held_seat(top) is some(seat) { @holders.swap_remove(seat) }
 }
 
