@@ -9,7 +9,7 @@ must only panic explicitly
 must terminate
 
 import ./src/names { Names }
-import ./src/planner { Planner }
+import ./src/planner { Facts, Planner }
 import ./src/positions { Height, Serial }
 
 // A component at a stage is in every stage below it too. One that's off is in none.
@@ -70,6 +70,7 @@ pub type Tree<Id: Key + Copy + Owned, Stage: Key + Copy + Owned> {
   planner: Planner,
 }
   claim @planner.is_settled()
+  claim every pub method { identical(@ladder, old @ladder) }
   // Each stage's height is its place on the ladder, counted from 1.
   claim @ladder.size == @planner.positions.top
   claim every index, stage in @ladder { @heights.get(stage) == index + 1 }
@@ -81,6 +82,15 @@ pub type Tree<Id: Key + Copy + Owned, Stage: Key + Copy + Owned> {
 
 // Makes an empty tree. The ladder lists the stages from the lowest to the top.
 pub fn Tree.new(ladder: [Stage]) -> Tree<Id, Stage> fails Refusal {
+  claim fails
+    == (ladder.is_empty() or any j in 0..ladder.size {
+      any i in 0..j { ladder[i] == ladder[j] }
+    })
+
+  claim if succeeds {
+    result.ladder == ladder and every id: Id { not result.has(id) }
+  }
+
   if ladder.is_empty() { fail :empty_ladder }
   var heights = Map<Stage, Height>()
   for index, stage in ladder {
@@ -99,6 +109,15 @@ pub fn Tree.new(ladder: [Stage]) -> Tree<Id, Stage> fails Refusal {
 // and a tree can have any number of those. Siblings that name the same group are exclusive: only
 // one of them at a time reaches the top stage. Roots count as siblings.
 pub fn Tree.attach(edit self, id: Id, parent: Id? = none, group: Text? = none) fails Refusal {
+  claim succeeds == (not (old self).has(id) and (old self).can_hold(parent))
+  claim if fails { identical(self, old self) }
+  claim if succeeds {
+    @changed_only(id, old self)
+      and @facts(id) is some(facts)
+      and @is_named(facts.destination, parent)
+      and facts == Facts { destination: facts.destination, group, cap: @ladder.size }
+  }
+
   if @has(id) { fail :already_attached }
   serial = @planner.attach(@parent_serial(parent), group)
   @names.add(id, serial)
@@ -110,16 +129,44 @@ pub fn Tree.attach(edit self, id: Id, parent: Id? = none, group: Text? = none) f
 // Among exclusive siblings, the top goes to the last to ask for it, so asking again takes it back.
 // One that's capped below the top, or has a failed entry, is passed over.
 pub fn Tree.set_desired(edit self, id: Id, level: Level<Stage>) fails Refusal {
+  claim succeeds == ((old self).is_staying(id) and (old self).is_on_ladder(level))
+  claim if fails { identical(self, old self) }
+  claim if succeeds {
+    @changed_only(id, old self)
+      and (old self).facts(id) is some(before)
+      and @facts(id) is some(after)
+      and after == Facts { ..before, desired: after.desired }
+      and @is_level(after.desired, level)
+  }
+
   @planner.set_desired(@staying_serial(id), @height_of(level))
 }
 
 // Keeps a component, and so everything inside it, at or below a level. Their desired levels are
 // remembered, and apply again when the cap is raised.
 pub fn Tree.set_cap(edit self, id: Id, level: Level<Stage>) fails Refusal {
+  claim succeeds == ((old self).is_staying(id) and (old self).is_on_ladder(level))
+  claim if fails { identical(self, old self) }
+  claim if succeeds {
+    @changed_only(id, old self)
+      and (old self).facts(id) is some(before)
+      and @facts(id) is some(after)
+      and after == Facts { ..before, cap: after.cap }
+      and @is_level(after.cap, level)
+  }
+
   @planner.set_cap(@staying_serial(id), @height_of(level))
 }
 
 pub fn Tree.remove_cap(edit self, id: Id) fails Refusal {
+  claim succeeds == (old self).is_staying(id)
+  claim if fails { identical(self, old self) }
+  claim if succeeds {
+    @changed_only(id, old self)
+      and (old self).facts(id) is some(before)
+      and @facts(id) == Facts { ..before, cap: @ladder.size }
+  }
+
   @planner.set_cap(@staying_serial(id), @ladder.size)
 }
 
@@ -130,6 +177,20 @@ pub fn Tree.remove_cap(edit self, id: Id) fails Refusal {
 // with its old parent, and heads no higher than both parents allow. A second move replaces the
 // first.
 pub fn Tree.move(edit self, id: Id, parent: Id?) fails Refusal {
+  claim if succeeds { (old self).is_staying(id) and (old self).can_hold(parent) }
+  claim if (old self).is_staying(id) and (old self).can_hold(parent) {
+    succeeds or (fails :cycle and parent is not none)
+  }
+
+  claim if fails { identical(self, old self) }
+  claim if succeeds {
+    @changed_only(id, old self)
+      and (old self).facts(id) is some(before)
+      and @facts(id) is some(after)
+      and after == Facts { ..before, destination: after.destination }
+      and @is_named(after.destination, parent)
+  }
+
   if not @planner.move(@staying_serial(id), @parent_serial(parent)) { fail :cycle }
 }
 
@@ -138,6 +199,20 @@ pub fn Tree.move(edit self, id: Id, parent: Id?) fails Refusal {
 //
 // Returns the components that are gone at once, children first. The rest are returned by report.
 pub fn Tree.detach(edit self, id: Id) -> ignorable List<Id> fails Refusal {
+  claim succeeds == (old self).is_staying(id)
+  claim if fails { identical(self, old self) }
+  claim if succeeds { not @is_staying(id) and @forgot_just(result, old self) }
+
+  // It takes no step, and only forgets a component that's off the ladder.
+  claim every other: Id {
+    if (old self).facts(other) is some(before) {
+      match @facts(other) {
+        none => before.height == 0 and before.running is none
+        some(after) => after.height == before.height and after.running == before.running
+      }
+    }
+  }
+
   @planner.detach(@staying_serial(id))
   @names.forget(@planner.take_removed())
 }
@@ -145,6 +220,33 @@ pub fn Tree.detach(edit self, id: Id) -> ignorable List<Id> fails Refusal {
 // Returns the steps to perform now, which count as running from here on and aren't returned again.
 // None of them depends on another. Call this again after each change or report.
 pub fn Tree.next_steps(edit self) -> List<Step<Id, Stage>> {
+  // Each step names the component, direction and stage that were begun, and is that component's
+  // only one.
+  claim every step in result { @is_performing(step) }
+  claim every step in result {
+    (old self).facts(step.component) is some(before)
+      and before.running is none
+      and @facts(step.component) == Facts { ..before, running: step.planned }
+  }
+
+  claim every j in 0..result.size {
+    every i in 0..j { result[i].component != result[j].component }
+  }
+
+  // No step is begun without being returned.
+  claim every id: Id {
+    @facts(id) == (old self).facts(id) or any step in result { step.component == id }
+  }
+
+  // Nothing is raised above its wish or its cap, or while it's being detached.
+  claim every step in result {
+    if step.direction == :enter {
+      @facts(step.component) is some(facts)
+        and facts.height < min(facts.desired, facts.cap)
+        and not facts.is_detaching
+    }
+  }
+
   planned = @planner.next_steps()
   planned.map(step => @named_step(step))
 }
@@ -156,22 +258,72 @@ pub fn Tree.next_steps(edit self) -> List<Step<Id, Stage>> {
 // Returns the detached components that are gone now, children first. Their ids can be used again.
 pub fn Tree.report(edit self, step: Step<Id, Stage>, outcome: Outcome) -> ignorable List<Id>
     fails Refusal {
+  spec change = if outcome == :failed { 0 } else if step.direction == :enter { 1 } else { -1 }
+
+  claim succeeds == (old self).is_performing(step)
+  claim if fails { identical(self, old self) }
+
+  // It ends that step and no other.
+  claim if succeeds {
+    @changed_only(step.component, old self) and @forgot_just(result, old self)
+  }
+
+  claim if succeeds and (old self).facts(step.component) is some(before) {
+    match @facts(step.component) {
+      none => before.is_detaching and before.height + change == 0
+      some(after) => after.height == before.height + change
+        and after.running is none
+        and after.failed == (if outcome == :failed { step.planned } else { none })
+        and after.has_same_wishes(before)
+    }
+  }
+
   if not @is_running(step) { fail :not_running }
   @planner.finish(step.planned, outcome)
   @names.forget(@planner.take_removed())
 }
 
 // Forgets a component's failed step, if it has one, so that it's handed out again if it's wanted.
-pub fn Tree.retry(edit self, id: Id) fails Refusal { @planner.retry(@serial_of(id)) }
+pub fn Tree.retry(edit self, id: Id) fails Refusal {
+  claim succeeds == (old self).has(id)
+  claim if fails { identical(self, old self) }
+  claim if succeeds {
+    @changed_only(id, old self)
+      and (old self).facts(id) is some(before)
+      and @facts(id) == Facts { ..before, failed: none }
+  }
 
-pub fn Tree.has(self, id: Id) -> Bool { @names.serials.has(id) }
+  @planner.retry(@serial_of(id))
+}
+
+pub fn Tree.has(self, id: Id) -> Bool {
+  claim result == (@facts(id) is not none)
+
+  @names.serials.has(id)
+}
 
 // Returns the level that a component's completed steps have brought it to.
 pub fn Tree.level(self, id: Id) -> Level<Stage> fails Refusal {
+  claim succeeds == @has(id)
+  claim if succeeds {
+    @facts(id) is some(facts) and @is_level(facts.height, result)
+  }
+
   @level_at(@planner.positions.all[@serial_of(id)].height)
 }
 
 pub fn Tree.status(self, id: Id) -> Status<Id, Stage> fails Refusal {
+  claim succeeds == @has(id)
+  claim if succeeds and @facts(id) is some(facts) {
+    @is_level(facts.height, result.level)
+      and result.is_detaching == facts.is_detaching
+      and (result.is_moving or @is_named(facts.destination, result.parent))
+      and match result.running {
+        none => facts.running is none
+        some(step) => step.component == id and @is_performing(step)
+      }
+  }
+
   serial = @serial_of(id)
   position = @planner.positions.all[serial]
   plan = @planner.plans[serial]
@@ -230,5 +382,58 @@ fn Tree.named_step(self, planned: planner.Step) -> Step<Id, Stage> {
     direction: planned.direction,
     stage: @ladder[planned.height - 1],
     planned,
+  }
+}
+
+// The claims above are written in terms of these definitions, which share no helper with the code.
+
+// All that the caller has said of a component, and where its steps have brought it.
+spec fn Tree.facts(self, id: Id) -> Facts? { @planner.facts(try @names.serials.get(id)) }
+
+// Whether this step is running. It enters the stage just above its component, or exits the one that
+// the component is at.
+spec fn Tree.is_performing(self, step: Step<Id, Stage>) -> Bool {
+  @facts(step.component) is some(facts)
+    and facts.running == step.planned
+    and step.direction == step.planned.direction
+    and @ladder.get(if step.direction == :enter { facts.height } else { facts.height - 1 })
+      == step.stage
+}
+
+// Whether a component that's in this many stages is at this level.
+spec fn Tree.is_level(self, height: Int, level: Level<Stage>) -> Bool {
+  match level {
+    :off => height == 0
+    :at(stage) => @ladder.get(height - 1) == stage
+  }
+}
+
+spec fn Tree.is_on_ladder(self, level: Level<Stage>) -> Bool {
+  if level is :at(stage) { @ladder.has(stage) }
+}
+
+spec fn Tree.is_named(self, serial: Serial?, id: Id?) -> Bool {
+  if id is some(known) {
+    @has(known) and @names.serials.get(known) == serial
+  } else {
+    serial is none
+  }
+}
+
+spec fn Tree.is_staying(self, id: Id) -> Bool {
+  @facts(id) is some(facts) and not facts.is_detaching
+}
+
+spec fn Tree.can_hold(self, parent: Id?) -> Bool {
+  if parent is some(id) { @is_staying(id) }
+}
+
+spec fn Tree.changed_only(self, id: Id, before: Tree<Id, Stage>) -> Bool {
+  every other: Id { other == id or @facts(other) == before.facts(other) }
+}
+
+spec fn Tree.forgot_just(self, gone: [Id], before: Tree<Id, Stage>) -> Bool {
+  every id: Id {
+    if gone.has(id) { before.has(id) and not @has(id) } else { @has(id) == before.has(id) }
   }
 }
