@@ -390,6 +390,9 @@ fn Tree.named_step(self, planned: planner.Step) -> Step<Id, Stage> {
 // All that the caller has said of a component, and where its steps have brought it.
 spec fn Tree.facts(self, id: Id) -> Facts? { @planner.facts(try @names.serials.get(id)) }
 
+// The group that a component was attached with.
+pub spec fn Tree.group(self, id: Id) -> Text? { @facts(id)?.group }
+
 // Whether this step is running. It enters the stage just above its component, or exits the one that
 // the component is at.
 spec fn Tree.is_performing(self, step: Step<Id, Stage>) -> Bool {

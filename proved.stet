@@ -1,5 +1,100 @@
-// A rule about any sequence of calls. This file is only here for its proof, and can't be imported.
+// Rules about any tree, and any sequence of calls. This file is only here for its proofs, and can't
+// be imported.
+import ./lifecycle { Level, Refusal, Step, Tree }
 import ./src/positions { Direction, Height, Outcome, Positions, Serial, Top }
+
+// The first three are SPEC.md's rules, in terms of what a user can read. Stages are Ints, so that
+// they cover ladders of any length and order.
+pub type Scene = Tree<Text, Int>
+
+// A child only sets foot in a stage that its parent has finished entering, and hasn't begun to
+// leave.
+pub fn stands_on_its_parent(tree: Scene, id: Text, stage: Int) -> Bool {
+  claim succeeds == tree.has(id)
+  claim if succeeds { result }
+
+  child = tree.status(id)
+  parent = tree.status(child.parent else return true)
+  if not has_entered(tree, child.level, stage) and child.running?.stage != stage { return true }
+  has_entered(tree, parent.level, stage) and parent.running?.stage != stage
+}
+
+// Two exclusive siblings are never in the top stage together, even while one enters or leaves it.
+pub fn share_the_top(tree: Scene, a: Text, b: Text) -> Bool {
+  claim succeeds == (tree.has(a) and tree.has(b))
+  claim if succeeds and a != b and tree.group(a) is not none and tree.group(a) == tree.group(b) {
+    not result
+  }
+
+  top = tree.ladder[tree.ladder.size - 1]
+  first = tree.status(a)
+  second = tree.status(b)
+  first.parent == second.parent
+    and (first.level == :at(top) or first.running?.stage == top)
+    and (second.level == :at(top) or second.running?.stage == top)
+}
+
+// Everything that can change a tree. A report may be of any step at all, from this tree or another.
+pub type Request =
+  | attach(Text, Text?, Text?)
+  | set_desired(Text, Level<Int>)
+  | set_cap(Text, Level<Int>)
+  | remove_cap(Text)
+  | move(Text, Text?)
+  | detach(Text)
+  | next_steps
+  | report(Step<Text, Int>, Outcome)
+  | retry(Text)
+
+// Makes the requests, and returns one id's steps into and out of one stage that the tree accepted
+// as completed.
+pub fn reported_crossings(
+  ladder: [Int],
+  requests: [Request],
+  watched: Text,
+  stage: Int,
+) -> List<Direction> {
+  // Entries and exits strictly alternate, starting with an entry, even if the id is used again.
+  claim if succeeds { alternates(result) }
+
+  var tree = Scene.new(ladder), log = List<Direction>()
+  for request in requests {
+    invariant alternates(log)
+    invariant (log.last() == :enter) == is_in(tree, watched, stage)
+
+    send(edit tree, request) catch _ { continue }
+    if request is :report(step, :completed) and step.component == watched and step.stage == stage {
+      log.push(step.direction)
+    }
+  }
+
+  log
+}
+
+fn send(edit tree: Scene, request: Request) fails Refusal {
+  match request {
+    :attach(id, parent, group) => tree.attach(id, parent, group)
+    :set_desired(id, level) => tree.set_desired(id, level)
+    :set_cap(id, level) => tree.set_cap(id, level)
+    :remove_cap(id) => tree.remove_cap(id)
+    :move(id, parent) => tree.move(id, parent)
+    :detach(id) => tree.detach(id)
+    :next_steps => _ = tree.next_steps()
+    :report(step, outcome) => tree.report(step, outcome)
+    :retry(id) => tree.retry(id)
+  }
+}
+
+fn is_in(tree: Scene, id: Text, stage: Int) -> Bool {
+  level = tree.level(id) catch _ { return false }
+  has_entered(tree, level, stage)
+}
+
+// Whether a stage is at or below a level on the tree's ladder.
+fn has_entered(tree: Scene, level: Level<Int>, stage: Int) -> Bool {
+  :at(reached) = level else return false
+  tree.ladder.find(stage) is some(low) and tree.ladder.find(reached) is some(high) and low <= high
+}
 
 // Everything that can change a position.
 pub type Call =
@@ -63,4 +158,32 @@ test "a failed attempt isn't a crossing" {
   ]
 
   expect crossings(1, calls, 7, 1) == [:enter, :exit]
+}
+
+test "a step that's reported twice crosses its stage once" {
+  var twin = Scene.new([30, 10])
+  twin.attach("a")
+  twin.set_desired("a", :at(10))
+  [step] = twin.next_steps() else panic("only one step is ready")
+  requests: List<Request> = [
+    :attach("a", none, none),
+    :set_desired("a", :at(10)),
+    :next_steps,
+    :report(step, :completed),
+    :report(step, :completed),
+  ]
+
+  expect reported_crossings([30, 10], requests, "a", 30) == [:enter]
+}
+
+test "siblings that aren't exclusive can share the top" {
+  var tree = Scene.new([5])
+  for id in ["a", "b"] {
+    tree.attach(id)
+    tree.set_desired(id, :at(5))
+  }
+
+  expect not share_the_top(tree, "a", "b")
+  _ = tree.next_steps()
+  expect share_the_top(tree, "a", "b")
 }
