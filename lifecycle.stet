@@ -248,7 +248,19 @@ pub fn Tree.next_steps(edit self) -> List<Step<Id, Stage>> {
   }
 
   planned = @planner.next_steps()
-  planned.map(step => @named_step(step))
+  var steps = List<Step<Id, Stage>>()
+  for done, step in planned {
+    invariant steps.size == done
+    invariant every i, named in steps {
+      named.planned == planned[i]
+        and @is_performing(named)
+        and @names.ids.get(planned[i].serial) == named.component
+    }
+
+    steps.push(@named_step(step))
+  }
+
+  steps
 }
 
 // Reports how a step ended. One that failed leaves its component where it was, and isn't handed

@@ -27,6 +27,9 @@ pub data Plan {
   dependents: Set<Serial> = Set(),
 }
 
+// A change to a plan.
+type Revision = wish(Height, Rank) | cap(Height) | failure(Step?)
+
 // How high a component would go if no other were in its way.
 fn Plan.own_limit(self) -> Height {
   proved require if @failed is some(step) { step.height > 0 }
@@ -131,11 +134,7 @@ pub fn Planner.set_desired(edit self, serial: Serial, desired: Height) {
   claim (old self).facts(serial) is some(before) and @facts(serial) == Facts { ..before, desired }
 
   @wish_count += 1
-  rank = @wish_count
-  @revise(serial, (edit plan) => {
-    plan.desired = desired
-    plan.rank = rank
-  })
+  @revise(serial, :wish(desired, @wish_count))
 }
 
 pub fn Planner.set_cap(edit self, serial: Serial, cap: Height) {
@@ -143,7 +142,7 @@ pub fn Planner.set_cap(edit self, serial: Serial, cap: Height) {
   claim @is_settled() and @changed_only(serial, old self)
   claim (old self).facts(serial) is some(before) and @facts(serial) == Facts { ..before, cap }
 
-  @revise(serial, (edit plan) => plan.cap = cap)
+  @revise(serial, :cap(cap))
 }
 
 pub fn Planner.retry(edit self, serial: Serial) {
@@ -152,7 +151,7 @@ pub fn Planner.retry(edit self, serial: Serial) {
   claim (old self).facts(serial) is some(before)
     and @facts(serial) == Facts { ..before, failed: none }
 
-  @revise(serial, (edit plan) => plan.failed = none)
+  @revise(serial, :failure(none))
 }
 
 // A component and all that it's inside, counting both parents of any that's moving.
@@ -396,16 +395,40 @@ pub fn Planner.finish(edit self, step: Step, outcome: Outcome) {
     @stale.push_back(parent)
   }
 
-  @revise(serial, (edit plan) => plan.failed = if outcome == :failed { step } else { none })
+  @revise(serial, :failure(if outcome == :failed { step } else { none }))
 }
 
 // Changes a component's plan, which may bring it into the contest for the top or take it out.
-fn Planner.revise(edit self, serial: Serial, change: fn(edit Plan)) {
-  proved require @plans.has(serial)
+fn Planner.revise(edit self, serial: Serial, revision: Revision) {
+  proved require @plans.has(serial) and @detaches_whole_subtrees()
+  proved require every other, plan in @plans { other == serial or @is_at_rest(other, plan) }
+  proved require if revision is :wish(desired, _) { desired <= @positions.top }
+  proved require if revision is :failure(some(step)) {
+    step.serial == serial and 1 <= step.height <= @positions.top
+  }
+
+  claim @is_settled() and @changed_only(serial, old self) and @knows(serial)
+  claim if @plans.has(serial) {
+    (old self).facts(serial) is some(before) and @facts(serial) == before.revised(revision)
+  } else {
+    (old self).is_removable(serial)
+  }
 
   @withdraw(serial)
-  change(edit @plans[serial])
+  edit plan = @plans[serial]
+  match revision {
+    :wish(desired, rank) => {
+      plan.desired = desired
+      plan.rank = rank
+    }
+    :cap(cap) => plan.cap = cap
+    :failure(failed) => plan.failed = failed
+  }
+
   @contend(serial)
+  prove @changed_only(serial, old self)
+  prove (old self).facts(serial) is some(before) and @facts(serial) == before.revised(revision)
+  prove every other, kept in @plans { other == serial or @is_at_rest(other, kept) }
   @reconsider(serial)
 }
 
@@ -749,6 +772,14 @@ pub data Facts {
   height: Height = 0,
   running: Step? = none,
   failed: Step? = none,
+}
+
+spec fn Facts.revised(self, revision: Revision) -> Facts {
+  match revision {
+    :wish(desired, _) => Facts { ..self, desired }
+    :cap(cap) => Facts { ..self, cap }
+    :failure(failed) => Facts { ..self, failed }
+  }
 }
 
 pub spec fn Facts.has_same_wishes(self, other: Facts) -> Bool {
