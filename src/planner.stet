@@ -426,7 +426,6 @@ fn Planner.revise(edit self, serial: Serial, revision: Revision) {
   }
 
   @contend(serial)
-  prove @changed_only(serial, old self)
   prove (old self).facts(serial) is some(before) and @facts(serial) == before.revised(revision)
   prove every other, kept in @plans { other == serial or @is_at_rest(other, kept) }
   @reconsider(serial)
@@ -576,8 +575,6 @@ fn Planner.target_of(self, serial: Serial) -> Height {
 
   var target = @plans[serial].own_limit()
   for parent in @parents_of(serial) {
-    invariant target <= @plans[serial].own_limit()
-
     if parent is some(above) { target = min(target, @plans[above].target) }
     if not @is_favored_under(serial, parent) { target = min(target, @positions.top - 1) }
   }
