@@ -5,7 +5,8 @@
 
 pub module
 
-must only panic explicitly
+// The guards here are proved by the `must` line in proved.stet, which says why it isn't in this
+// file.
 must terminate
 
 import ./src/names { Names }
@@ -321,7 +322,7 @@ pub fn Tree.level(self, id: Id) -> Level<Stage> fails Refusal {
     @facts(id) is some(facts) and @is_level(facts.height, result)
   }
 
-  @level_at(@planner.positions.all[@serial_of(id)].height)
+  @level_at(@planner.position(@serial_of(id)).height)
 }
 
 pub fn Tree.status(self, id: Id) -> Status<Id, Stage> fails Refusal {
@@ -337,10 +338,10 @@ pub fn Tree.status(self, id: Id) -> Status<Id, Stage> fails Refusal {
   }
 
   serial = @serial_of(id)
-  position = @planner.positions.all[serial]
-  plan = @planner.plans[serial]
+  position = @planner.position(serial)
+  plan = @planner.plan(serial)
   Status {
-    parent: position.parent.map(parent => @names.ids[parent]),
+    parent: position.parent.map(parent => @names.id_of(parent)),
     is_moving: plan.move is not none,
     is_detaching: plan.is_detaching,
     level: @level_at(position.height),
@@ -362,14 +363,14 @@ fn Tree.serial_of(self, id: Id) -> Serial fails Refusal {
 
 fn Tree.staying_serial(self, id: Id) -> Serial fails Refusal {
   serial = @serial_of(id)
-  if @planner.plans[serial].is_detaching { fail :detaching }
+  if @planner.plan(serial).is_detaching { fail :detaching }
   serial
 }
 
 fn Tree.parent_serial(self, parent: Id?) -> Serial? fails Refusal {
   id = try parent
   serial = @names.serials.get(id) else fail :unknown_parent
-  if @planner.plans[serial].is_detaching { fail :parent_detaching }
+  if @planner.plan(serial).is_detaching { fail :parent_detaching }
   serial
 }
 
@@ -383,16 +384,22 @@ fn Tree.height_of(self, level: Level<Stage>) -> Height fails Refusal {
 fn Tree.level_at(self, height: Height) -> Level<Stage> {
   proved require height <= @ladder.size
 
-  if height == 0 { :off } else { :at(@ladder[height - 1]) }
+  if height == 0 { :off } else { :at(@stage_at(height)) }
+}
+
+fn Tree.stage_at(self, height: Height) -> Stage {
+  proved require 1 <= height <= @ladder.size
+
+  @ladder[height - 1]
 }
 
 fn Tree.named_step(self, planned: planner.Step) -> Step<Id, Stage> {
   proved require @names.ids.has(planned.serial) and 1 <= planned.height <= @ladder.size
 
   Step {
-    component: @names.ids[planned.serial],
+    component: @names.id_of(planned.serial),
     direction: planned.direction,
-    stage: @ladder[planned.height - 1],
+    stage: @stage_at(planned.height),
     planned,
   }
 }

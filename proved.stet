@@ -1,5 +1,10 @@
 // Rules about any tree, and any sequence of calls. This file is only here for its proofs, and can't
 // be imported.
+
+// This covers the whole package. In lifecycle.stet it would stop an importer's release, which
+// doesn't use claims to prove the guards of generic code.
+must only panic explicitly
+
 import ./lifecycle { Level, Refusal, Step, Tree }
 import ./src/positions { Direction, Height, Outcome, Positions, Serial, Top }
 
@@ -128,14 +133,24 @@ pub fn crossings(top: Top, calls: [Call], watched: Serial, stage: Height) -> Lis
   log
 }
 
+// Skips a call that doesn't meet its `require`.
 fn make(edit positions: Positions, call: Call) {
   match call {
-    :add(serial, parent, group) => positions.add(serial, parent, group)
-    :remove(serial) => _ = positions.remove(serial)
-    :begin(serial, direction) => _ = positions.begin(serial, direction)
-    :finish(serial, outcome) => positions.finish(serial, outcome)
-    :reparent(serial, parent) => _ = positions.reparent(serial, parent)
+    :add(serial, parent, group) if not positions.all.has(serial) and is_known(positions, parent) =>
+      positions.add(serial, parent, group)
+    :remove(serial) if positions.all.has(serial) => _ = positions.remove(serial)
+    :begin(serial, direction) if positions.all.has(serial) => _ = positions.begin(serial, direction)
+    :finish(serial, outcome) if positions.all.get(serial)?.running is not none =>
+      positions.finish(serial, outcome)
+    :reparent(serial, parent)
+      if positions.all.has(serial) and parent != serial and is_known(positions, parent) =>
+        _ = positions.reparent(serial, parent)
+    else => {}
   }
+}
+
+fn is_known(positions: Positions, parent: Serial?) -> Bool {
+  positions.all.has(parent else return true)
 }
 
 spec fn alternates(log: [Direction]) -> Bool {

@@ -17,6 +17,12 @@ pub fn Names.add(edit self, id: Id, serial: Serial) {
   @ids[serial] = id
 }
 
+pub fn Names.id_of(self, serial: Serial) -> Id {
+  proved require @ids.has(serial)
+
+  @ids[serial]
+}
+
 // Forgets some components, and returns their ids in the same order.
 pub fn Names.forget(edit self, gone: [Serial]) -> List<Id> {
   proved require every serial in gone { @ids.has(serial) }

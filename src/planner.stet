@@ -2,9 +2,12 @@
 //
 // Each component has a target, which is the height that it's heading for. A change only visits the
 // components that it could affect, so reporting one step doesn't cost a pass over the whole tree.
+
+must only panic explicitly
+
 import ./contenders { Contenders, Rank }
 import ./layers { Layers }
-import ./positions { Direction, Height, Outcome, Positions, Seat, Serial, Top }
+import ./positions { Direction, Height, Outcome, Position, Positions, Seat, Serial, Top }
 
 // The number tells this step from any other attempt at the same rung.
 pub data Step { number: Int, serial: Serial, direction: Direction, height: Height }
@@ -111,6 +114,18 @@ pub fn Planner.new(top: Top) -> Planner {
   claim every serial: Serial { not result.knows(serial) }
 
   Planner { positions: Positions.new(top) }
+}
+
+pub fn Planner.plan(self, serial: Serial) -> read Plan {
+  proved require @plans.has(serial)
+
+  @plans[serial]
+}
+
+pub fn Planner.position(self, serial: Serial) -> read Position {
+  proved require @plans.has(serial)
+
+  @positions.all[serial]
 }
 
 pub fn Planner.attach(edit self, parent: Serial?, group: Text?) -> Serial {

@@ -3,6 +3,8 @@
 // This module knows nothing of wishes. The planner proposes each change, and it's refused here if
 // it would break a rule, so no mistake in the planner can put a child above its parent.
 
+must only panic explicitly
+
 // Identifies a component.
 pub type Serial = Int
 
