@@ -5,6 +5,8 @@
 
 must only panic explicitly
 
+part planner_terms
+
 import ./contenders { Contenders, Rank }
 import ./layers { Layers }
 import ./positions { Direction, Height, Outcome, Position, Positions, Seat, Serial, Top }
@@ -558,6 +560,9 @@ fn Planner.reconsider(edit self, changed: Serial) {
     target = @target_of(serial)
     if target != @plans[serial].target {
       @plans[serial].target = target
+
+      // These steps keep the search short, which matters to importers (see slow/importer.sh).
+      prove @detaches_whole_subtrees() and @follows(old self)
       prove every dependent in @plans[serial].dependents.keys() { @layers.depth(dependent) > depth }
       @mark_dependents(serial)
       prove @is_queued_in_rounds(depth, round)
@@ -649,228 +654,4 @@ fn unlink(edit plans: Map<Serial, Plan>, serial: Serial, parent: Serial?) {
   proved require if parent is some(above) { plans.has(above) }
 
   if parent is some(above) { plans[above].dependents.swap_remove(serial) }
-}
-
-// The claims above are written in terms of these definitions.
-
-// What holds between calls, though not always partway through one.
-pub spec fn Planner.is_settled(self) -> Bool {
-  @detaches_whole_subtrees() and every serial, plan in @plans { @is_at_rest(serial, plan) }
-}
-
-// A move or a detach only waits for a component that's on the ladder.
-spec fn Planner.is_at_rest(self, serial: Serial, plan: Plan) -> Bool {
-  plan.respects_limits()
-    and (@is_on_ladder(serial) or (plan.move is none and not plan.is_detaching))
-}
-
-// The same, except that a detach may also be waiting for what's inside the component.
-spec fn Planner.is_up_to_date(self, serial: Serial, plan: Plan) -> Bool {
-  plan.respects_limits()
-    and (@is_on_ladder(serial)
-      or (plan.move is none and (not plan.is_detaching or not plan.dependents.is_empty())))
-}
-
-spec fn Planner.has_queued_the_outdated(self, except: Serial?) -> Bool {
-  every serial, plan in @plans {
-    serial == except or @is_up_to_date(serial, plan) or @stale.items().has(serial)
-  }
-}
-
-spec fn Plan.respects_limits(self) -> Bool {
-  @target <= @desired and @target <= @cap and (@target == 0 or not @is_detaching)
-}
-
-spec fn Planner.is_on_ladder(self, serial: Serial) -> Bool {
-  @positions.all.get(serial) is some(position)
-    and (position.height > 0 or position.running is not none)
-}
-
-// A component that's off the ladder has only such children, so it can't be waiting for them.
-proof fn nothing_lingers(planner: Planner, serial: Serial) {
-  require planner.detaches_whole_subtrees()
-  require every other, plan in planner.plans { planner.is_up_to_date(other, plan) }
-  claim if planner.plans.get(serial) is some(plan) { planner.is_at_rest(serial, plan) }
-  decreases planner.layers.count() - planner.layers.depth(serial)
-
-  if planner.plans.get(serial) is some(plan) and plan.dependents.keys().first() is some(child) {
-    prove plan.dependents.has(child)
-    nothing_lingers(planner, child)
-  }
-}
-
-pub spec fn Planner.is_staying(self, serial: Serial) -> Bool {
-  @plans.get(serial) is some(plan) and not plan.is_detaching
-}
-
-// Whatever is in a component that's being detached, or is moving to one, is being detached too.
-spec fn Planner.detaches_whole_subtrees(self) -> Bool {
-  every serial, plan in @plans { @shares_fate(serial, plan) }
-}
-
-spec fn Planner.shares_fate(self, serial: Serial, plan: Plan) -> Bool {
-  if plan.move is some(move) {
-    if move.to is some(above) { @is_staying(above) }
-  } else {
-    if not plan.is_detaching and @positions.all.get(serial)?.parent is some(above) {
-      @is_staying(above)
-    }
-  }
-}
-
-spec fn depends_on(
-  positions: Positions,
-  plans: Map<Serial, Plan>,
-  serial: Serial,
-  above: Serial,
-) -> Bool {
-  positions.all.get(serial) is some(position)
-    and plans.get(serial) is some(plan)
-    and (position.parent == above or (plan.move is some(move) and move.to == above))
-}
-
-spec fn Planner.has_same_components(self, before: Planner) -> Bool {
-  identical(@plans, before.plans)
-    and identical(@positions, before.positions)
-    and @has_kept_the_queue(before)
-}
-
-spec fn Planner.has_kept_the_queue(self, before: Planner) -> Bool {
-  every serial in before.stale.items() { @stale.items().has(serial) }
-}
-
-// Whether two plans differ in nothing but their targets and their links to other components.
-spec fn Plan.has_same_state(self, other: Plan) -> Bool {
-  @desired == other.desired
-    and @cap == other.cap
-    and @running == other.running
-    and @failed == other.failed
-    and @is_detaching == other.is_detaching
-}
-
-// Whether nothing has happened since, except for moves and removals that were waiting.
-spec fn Planner.follows(self, before: Planner) -> Bool {
-  @positions.top == before.positions.top
-    and (every serial: Serial { @knows(serial) == before.knows(serial) })
-    and (every serial: Serial {
-      @facts(serial) == before.facts(serial)
-        or (not @plans.has(serial) and before.is_removable(serial))
-    })
-    and every serial, plan in @plans {
-      plan.move is none or before.plans.get(serial)?.move is not none
-    }
-}
-
-spec fn Planner.is_removable(self, serial: Serial) -> Bool {
-  @facts(serial) is some(facts)
-    and facts.is_detaching
-    and facts.height == 0
-    and facts.running is none
-}
-
-// Whether a component is attached, or has been removed but not yet returned by take_removed.
-pub spec fn Planner.knows(self, serial: Serial) -> Bool {
-  @plans.has(serial) or @removed.has(serial)
-}
-
-// All that the caller has said of a component, and where its steps have brought it.
-pub data Facts {
-  // The parent that it has, or will have once it has moved.
-  destination: Serial?,
-  group: Text?,
-  desired: Height = 0,
-  cap: Height,
-  is_detaching: Bool = false,
-  height: Height = 0,
-  running: Step? = none,
-  failed: Step? = none,
-}
-
-spec fn Facts.revised(self, revision: Revision) -> Facts {
-  match revision {
-    :wish(desired, _) => Facts { ..self, desired }
-    :cap(cap) => Facts { ..self, cap }
-    :failure(failed) => Facts { ..self, failed }
-  }
-}
-
-pub spec fn Facts.has_same_wishes(self, other: Facts) -> Bool {
-  self == Facts { ..other, height: @height, running: @running, failed: @failed }
-}
-
-pub spec fn Planner.changed_only(self, serial: Serial, before: Planner) -> Bool {
-  @positions.top == before.positions.top and every other: Serial {
-    other == serial
-      or (@facts(other) == before.facts(other) and @knows(other) == before.knows(other))
-  }
-}
-
-// Whether a step is now running for a component that had none, and is one that it may take.
-pub spec fn Planner.began(self, step: Step, before: Planner) -> Bool {
-  before.facts(step.serial) is some(idle)
-    and idle.running is none
-    and @facts(step.serial) == Facts { ..idle, running: step }
-    and if step.direction == :enter {
-      step.height <= idle.desired and step.height <= idle.cap and not idle.is_detaching
-    }
-}
-
-// Whether these steps have begun, each for another component, and nothing else has happened.
-pub spec fn Planner.only_began(self, steps: [Step], before: Planner) -> Bool {
-  @positions.top == before.positions.top
-    and (every step in steps { @began(step, before) })
-    and (every j in 0..steps.size {
-      every i in 0..j { steps[i].serial != steps[j].serial }
-    })
-    and every serial: Serial {
-      @knows(serial) == before.knows(serial)
-        and (@facts(serial) == before.facts(serial) or any step in steps { step.serial == serial })
-    }
-}
-
-// Whether nothing has happened since, except to a component and what's inside it. Those keep their
-// heights and their steps, and are only gone if they were off the ladder.
-pub spec fn Planner.only_detached(self, root: Serial, before: Planner) -> Bool {
-  @positions.top == before.positions.top
-    and (every serial: Serial { @knows(serial) == before.knows(serial) })
-    and every serial: Serial {
-      @facts(serial) == before.facts(serial)
-        or (before.facts(serial) is some(earlier)
-          and not @is_staying(serial)
-          and @goes_with(root, serial, before)
-          and match @facts(serial) {
-            none => earlier.height == 0 and earlier.running is none
-            some(now) => now.height == earlier.height and now.running == earlier.running
-          })
-    }
-}
-
-// Whether a component is the root of a detach, is bound for a parent that's being detached, or was
-// being detached already.
-spec fn Planner.goes_with(self, root: Serial, serial: Serial, before: Planner) -> Bool {
-  serial == root
-    or not before.is_staying(serial)
-    or (before.facts(serial)?.destination is some(above) and not @is_staying(above))
-}
-
-pub spec fn Planner.facts(self, serial: Serial) -> Facts? {
-  plan = try @plans.get(serial)
-  position = try @positions.all.get(serial)
-  Facts {
-    destination: if plan.move is some(move) { move.to } else { position.parent },
-    group: position.group,
-    desired: plan.desired,
-    cap: plan.cap,
-    is_detaching: plan.is_detaching,
-    height: position.height,
-    running: plan.running,
-    failed: plan.failed,
-  }
-}
-
-// Whether the first `round` entries of the queue are at least this deep, and the rest are deeper.
-spec fn Planner.is_queued_in_rounds(self, depth: Int, round: Int) -> Bool {
-  every i, serial in @stale.items() {
-    @layers.depth(serial) >= depth and (i < round or @layers.depth(serial) > depth)
-  }
 }
