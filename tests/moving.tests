@@ -79,3 +79,21 @@ test "a move that could put a component inside itself is refused" {
   _ = run(edit tree)
   tree.move("window", "panel")
 }
+
+test "a tab that's still entering the top doesn't move into a seat that's kept for another" {
+  var tree = tabbed_window()
+  tree.attach("search", group: "tabs")
+  tree.set_desired("search", :at(:visible))
+  _ = run(edit tree)
+  tree.set_desired("search", :at(:active))
+  entry = only_step(edit tree, "search enter active")
+  tree.set_desired("drafts", :at(:active))
+  tree.report(only_step(edit tree, "inbox exit active"), :completed)
+
+  tree.move("search", "window")
+  expect tree.status("search").is_moving
+  expect run(edit tree) == ["drafts enter active"]
+  tree.report(entry, :completed)
+  expect run(edit tree) == ["search exit active"]
+  expect tree.status("search").parent == "window"
+}

@@ -235,6 +235,33 @@ test "a long, busy run agrees with the model and keeps the rules" (seed: u64) {
   }
 }
 
+// Moves and exclusive groups seldom meet in the runs above. Here components 0 and 1 are windows,
+// and the rest are tabs that keep moving between them and asking for the top.
+test "tabs that move between windows agree with the model and keep the rules" (seed: u64) {
+  top = Top(each(1..=2))
+  var rng = random.new(seed), trial = Trial(top, edit rng)
+  for id in 0..6 {
+    trial.make(if id < 2 { :attach(id, none, none) } else { :attach(id, id % 2, :tabs) })
+    trial.make(:set_desired(id, top))
+  }
+
+  for _ in 0..300 {
+    tab = Id(2 + rng.below(4))
+    trial.make(match rng.below(20) {
+      0..=2 => :set_desired(tab, top)
+      3 => :set_desired(Id(rng.below(6)), Height(rng.below(top + 1)))
+      4 => :set_desired(Id(rng.below(2)), top)
+      5..=8 => :move(tab, Id(rng.below(2)))
+      9 => :report(u8(rng.below(256)), :failed)
+      10 => :retry(Id(rng.below(6)))
+      11..=14 => :next_steps
+      else => :report(u8(rng.below(256)), :completed)
+    })
+  }
+
+  trial.drain()
+}
+
 // The two get the same calls, so their steps have the same numbers, and only the names can differ.
 test "a tree refuses the steps of one with another ladder" (top: Top, seed: u64) {
   var rng = random.new(seed), ours = Trial(top, edit rng), theirs = Trial(top, edit rng)
