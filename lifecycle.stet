@@ -214,6 +214,14 @@ pub fn Tree.detach(edit self, id: Id) -> ignorable List<Id> fails Refusal {
     }
   }
 
+  // It spares whatever isn't inside the component.
+  claim every other: Id {
+    if other != id and (old self).facts(other) is some(before) and not before.is_detaching {
+      @facts(other) == before
+        or (before.destination is some(above) and not @planner.is_staying(above))
+    }
+  }
+
   @planner.detach(@staying_serial(id))
   @names.forget(@planner.take_removed())
 }
