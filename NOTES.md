@@ -29,9 +29,11 @@ SPEC.md leaves these open. Each says what the package does today.
 6. A call that's refused, such as a second report of one step, changes nothing.
 7. A step names the component, direction and stage that were begun, and a report ends that step and
    no other.
+8. No call hangs or panics, and no component is ever inside itself.
 
 ## Other rules
 - The steps of one batch are in the order that their components were attached.
+- The ids that are gone are listed with each child before its parent.
 - A wish that's withdrawn before the next call of `next_steps` causes no step.
 - Setting a desired level doesn't retry a failed step, so a caller that restates its wishes can't
   fall into a loop of failures.

@@ -71,19 +71,44 @@ A call visits only the components that it could affect, and a move also visits i
 trees of 100,000 components, wide or deep, a step took 1 to 3 microseconds on average.
 
 ## What's proved, and what's tested
-Every change of stage or parent goes through src/positions.stet. For any calls of it, it's proved
-that:
-- A child is never at a higher stage than its parent, however their running steps end.
-- A component has at most one step running. A completed step moves it by one rung, a failed one
-  leaves it where it was, and nothing else changes its level.
-- Its completed entries and exits for each stage strictly alternate, starting with an entry, and it's
-  only forgotten when it's off the ladder and has no children.
+These are proved of `Tree`, for any calls and any ladder. proved.stet has the first three, and
+lifecycle.stet has each call's claims.
+- A child is never in a stage, even partly, unless its parent has finished entering that stage and
+  hasn't begun to leave it.
 - No two exclusive siblings are in the top stage together, counting one that's still entering or
   leaving it.
-- A step or a move is only turned down there if it would break one of those rules, or leave the
-  ladder.
+- A component's completed entries and exits for each stage strictly alternate, starting with an
+  entry.
+- Each step from `next_steps` names the component, direction and stage that were begun. It's one
+  rung from where the component is, and is its only running step. No step is begun without being
+  returned.
+- No entry is handed out above a component's own wish or cap, or while it's being detached.
+- `report` accepts a step just when that step is running in this tree, and ends it and no other. A
+  completed step moves its component by one rung, a failed one leaves it where it was, and nothing
+  else changes a level.
+- A component is only forgotten once it's been detached and is off the ladder, and the call that
+  forgets it returns its id.
+- A refused call changes nothing. A call is refused just when an id, a stage, a step or a detach
+  rules it out, or when a move is turned down as a cycle. No move ever makes a cycle.
+- Every call ends, and none of the package's lookups or indexes can fail.
 
-The rest is only tested: choosing which steps to take, naming them by your ids and stages, refusing
-bad calls and cycles, and that everything arrives in the end without a hang or a panic. Besides
-examples, the tests make random calls with many steps running at once, compare each answer with a
-plain model, and check the rules above on the steps that come out.
+**Where the proofs stop.**
+- They say that the steps are safe, and would hold if none were handed out. That the right steps
+  come, and that everything arrives in the end, is only tested.
+- They're made for the types that this project uses, such as Text ids and Int stages.
+- Two trees that share their ids and stages can each have the very same step running. Then either
+  accepts the other's as its own, so report each step to the tree that it came from.
+- A call could still panic if memory ran out, after 2^63 attachments, wishes or steps, or inside
+  Stet's `sorted` library, which holds at most 2^48 entries.
+
+**Only tested** are each component's target, which exclusive sibling gets the top, when a failed
+step comes back, when a move happens, the order of steps and of gone ids, which `Refusal` a call
+gets, and that a move which is refused as a cycle really is one. Besides examples, the tests make
+random calls on shuffled ladders of up to six stages, with many steps running at once. They compare
+each answer with a plain model, and check the rules on the steps that come out.
+
+**When you add the package,** `stet add` doesn't run its proofs, and so reports 1 call of `panic`, 6
+guards and 3 loops. The panic is the one in `sorted`, and three of the guards are those counters.
+The other three guards and the loops are proved here, though a program that says `must terminate`
+can't use those proofs. Your first `stet prove` or `stet release` repeats some of the package's
+proofs for your own types, which takes about a minute. slow/importer.sh checks that they pass there.
