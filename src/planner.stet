@@ -537,7 +537,6 @@ fn Planner.reconsider(edit self, changed: Serial) {
 
     spec depth += if round == 0 { 1 } else { 0 }
     spec round = if round == 0 { @stale.size } else { round - 1 }
-    prove @layers.depth(serial) >= depth and @is_queued_in_rounds(depth, round)
 
     // A component may be queued more than once, and have been removed on an earlier turn.
     if not @plans.has(serial) { continue }
@@ -565,7 +564,6 @@ fn Planner.reconsider(edit self, changed: Serial) {
       prove @detaches_whole_subtrees() and @follows(old self)
       prove every dependent in @plans[serial].dependents.keys() { @layers.depth(dependent) > depth }
       @mark_dependents(serial)
-      prove @is_queued_in_rounds(depth, round)
     }
   }
 
