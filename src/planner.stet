@@ -232,6 +232,10 @@ pub fn Planner.move(edit self, serial: Serial, parent: Serial?) -> Bool {
     @contend(serial)
   }
 
+  // These steps keep the search short, which matters to importers (see slow/importer.sh).
+  prove every other: Serial { @is_staying(other) == (old self).is_staying(other) }
+  prove @changed_only(serial, old self)
+  prove @detaches_whole_subtrees()
   @reconsider(serial)
   true
 }
