@@ -97,3 +97,32 @@ test "a tab that's still entering the top doesn't move into a seat that's kept f
   expect run(edit tree) == ["search exit active"]
   expect tree.status("search").parent == "window"
 }
+
+test "a tab that's about to leave the top moves at once if nobody has or wants the top there" {
+  var tree = tabbed_window()
+  tree.attach("player", parent: "inbox")
+  tree.attach("popup")
+  for id in ["player", "popup"] { tree.set_desired(id, :at(:active)) }
+  _ = run(edit tree)
+
+  tree.set_cap("inbox", :at(:visible))
+  tree.move("inbox", "popup")
+  tree.detach("window")
+  steps = run(edit tree).join(", ")
+  expect not steps.contains("player exit visible")
+  expect tree.status("inbox").parent == "popup" and tree.level("player") == :at(:visible)
+}
+
+test "a tab that failed to leave the top can be moved out of its window's way" {
+  var tree = tabbed_window()
+  tree.attach("popup")
+  tree.set_desired("popup", :at(:active))
+  _ = run(edit tree)
+  tree.set_desired("inbox", :at(:visible))
+  tree.report(only_step(edit tree, "inbox exit active"), :failed)
+
+  tree.move("inbox", "popup")
+  tree.detach("window")
+  _ = run(edit tree)
+  expect not tree.has("window")
+}
