@@ -162,6 +162,32 @@ fn Trial.check_rules(self) {
       seats.add((component.parent, group))
     }
   }
+
+  for id, _ in @model.components {
+    if @tree.status(id).is_moving { expect @is_move_blocked(id, firm, touched) }
+  }
+}
+
+// A move may only wait for a stage that the new parent lacks, or for a top that an exclusive
+// sibling there has or wants. This reads the caller's wishes from the model, and none of its
+// decisions.
+fn Trial.is_move_blocked(self, id: Id, firm: Set<(Id, Stage)>, touched: Set<(Id, Stage)>) -> Bool {
+  mover = @model.components[id]
+  if mover.destination is some(parent)
+      and @stages.any(stage => touched.has((id, stage)) and not firm.has((parent, stage))) {
+    return true
+  }
+
+  top = @stages[@model.top - 1]
+  if mover.group is none or not touched.has((id, top)) { return false }
+  @model.components.any((other, rival) => {
+    has_top = rival.parent == mover.destination and touched.has((other, top))
+    wants_top = [rival.parent, rival.destination].has(mover.destination)
+      and rival.desired == @model.top
+      and (rival.cap else @model.top) == @model.top
+      and rival.failed?.direction != :enter
+    other != id and rival.group == mover.group and (has_top or wants_top)
+  })
 }
 
 // Retries and completes every step, and expects everything to have arrived.
@@ -235,25 +261,30 @@ test "a long, busy run agrees with the model and keeps the rules" (seed: u64) {
   }
 }
 
-// Moves and exclusive groups seldom meet in the runs above. Here components 0 and 1 are windows,
-// and the rest are tabs that keep moving between them and asking for the top.
+// Moves and exclusive groups seldom meet in the runs above. Here the first components are windows,
+// and four more are tabs that keep moving between them and asking for the top. With three windows,
+// two tabs that are both at the top can be waiting for the same place.
 test "tabs that move between windows agree with the model and keep the rules" (seed: u64) {
   top = Top(each(1..=2))
+  windows = each(2..=3)
+  count = windows + 4
   var rng = random.new(seed), trial = Trial(top, edit rng)
-  for id in 0..6 {
-    trial.make(if id < 2 { :attach(id, none, none) } else { :attach(id, id % 2, :tabs) })
+  for id in 0..count {
+    trial.make(
+      if id < windows { :attach(id, none, none) } else { :attach(id, id % windows, :tabs) }
+    )
     trial.make(:set_desired(id, top))
   }
 
   for _ in 0..300 {
-    tab = Id(2 + rng.below(4))
+    tab = Id(windows + rng.below(4))
     trial.make(match rng.below(20) {
       0..=2 => :set_desired(tab, top)
-      3 => :set_desired(Id(rng.below(6)), Height(rng.below(top + 1)))
-      4 => :set_desired(Id(rng.below(2)), top)
-      5..=8 => :move(tab, Id(rng.below(2)))
+      3 => :set_desired(Id(rng.below(count)), Height(rng.below(top + 1)))
+      4 => :set_desired(Id(rng.below(windows)), top)
+      5..=8 => :move(tab, Id(rng.below(windows)))
       9 => :report(u8(rng.below(256)), :failed)
-      10 => :retry(Id(rng.below(6)))
+      10 => :retry(Id(rng.below(count)))
       11..=14 => :next_steps
       else => :report(u8(rng.below(256)), :completed)
     })
