@@ -38,6 +38,9 @@ SPEC.md leaves these open. Each says what the package does today.
 - Setting a desired level doesn't retry a failed step, so a caller that restates its wishes can't
   fall into a loop of failures.
 - A component keeps its group, and its place in the order of asking, when it moves.
+- An exclusive component that's in the top stage only moves once no sibling in its new group is
+  there, or is ahead of it in the order of asking. One that no longer wants the top comes after all
+  that do.
 - A second move replaces one that's waiting, and a move to the current parent cancels it.
 - A move is refused as a cycle if the new parent is inside the component, or is still moving in or
   out of it.

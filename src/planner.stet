@@ -7,7 +7,7 @@ must only panic explicitly
 
 part planner_terms
 
-import ./contenders { Contenders, Rank }
+import ./contenders { Bid, Contenders, Rank }
 import ./layers { Layers }
 import ./positions { Direction, Height, Outcome, Position, Positions, Seat, Serial, Top }
 
@@ -464,20 +464,28 @@ fn Planner.withdraw_under(edit self, serial: Serial, parent: Serial?) {
   claim @has_same_components(old self)
 
   seat = @seat_under(serial, parent) else return
-  @contenders.remove(seat, @plans[serial].rank)
+  @contenders.remove(seat, @bid_of(serial))
   @mark_favorite(seat)
 }
 
+// A component contends if it would like the top, or hasn't left it yet.
 fn Planner.contend(edit self, serial: Serial) {
   proved require @plans.has(serial)
   claim @has_same_components(old self)
 
-  if @plans[serial].own_limit() < @positions.top { return }
+  if max(@plans[serial].own_limit(), @positions.all[serial].highest()) < @positions.top { return }
   for parent in @parents_of(serial) {
     seat = @seat_under(serial, parent) else return
     @mark_favorite(seat)
-    @contenders.add(seat, @plans[serial].rank, serial)
+    @contenders.add(seat, @bid_of(serial), serial)
   }
+}
+
+fn Planner.bid_of(self, serial: Serial) -> Bid {
+  proved require @plans.has(serial)
+
+  plan = @plans[serial]
+  (plan.own_limit() == @positions.top, plan.rank)
 }
 
 // A moving component is bound by both parents, and contends under both. If it ignored the old one,
@@ -618,7 +626,7 @@ fn Planner.try_move(edit self, serial: Serial) {
   move = @plans[serial].move else return
   position = @positions.all[serial]
 
-  // A seat that's free is being kept for its favorite.
+  // Even a seat that's free is kept for its favorite.
   if position.highest() == @positions.top and not @is_favored_under(serial, move.to) { return }
   if not @positions.reparent(serial, move.to) { return }
 

@@ -137,7 +137,18 @@ fn Model.can_move(self, id: Id) -> Bool {
   }
 
   if component.group is none or not component.touches(@top) { return true }
-  component.would_reach() == @top and not @is_outbid(id, component.destination)
+  if component.would_reach() == @top { return not @is_outbid(id, component.destination) }
+
+  // One that's on its way down gives way to any that wants the top, or is in it and wished later.
+  not @components.any(
+    (other, rival) => @share_group(id, other)
+      and rival.parents().has(component.destination)
+      and (rival.would_reach() == @top or (rival.touches(@top) and @wished_later(other, id)))
+  )
+}
+
+fn Model.wished_later(self, id: Id, other: Id) -> Bool {
+  @wishers.find(id) is some(later) and @wishers.find(other) is some(earlier) and later > earlier
 }
 
 fn Component.parents(self) -> List<Id?> { [@parent, @destination] }
