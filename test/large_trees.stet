@@ -64,10 +64,28 @@ fn move_all_to_a_lower_parent() -> Int {
   run(edit scene)
 }
 
+// Each window's active tab is lowered and moved to window 0, so they all wait for the same seat.
+fn merge_windows() -> Int {
+  var scene = scene_of(_ => 0)
+  for id in 1..size {
+    scene.attach(size + id, id, "tabs")
+    scene.set_desired(size + id, :at(:active))
+  }
+
+  _ = run(edit scene)
+  for id in 1..size {
+    scene.set_desired(size + id, :at(:visible))
+    scene.move(size + id, 0)
+  }
+
+  run(edit scene)
+}
+
 fn main() {
   measure("wide", 6 * size, () => raise_and_detach(scene_of(_ => 0)))
   measure("deep", 6 * size, () => raise_and_detach(scene_of(id => id - 1)))
   measure("bushy", 6 * size, () => raise_and_detach(scene_of(id => (id - 1) / 4)))
   measure("tabs", 2 * (size - 1), () => switch_to_each_tab())
   measure("moves", 2 * (size - 1), () => move_all_to_a_lower_parent())
+  measure("merge", size - 1, () => merge_windows())
 }
