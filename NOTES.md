@@ -10,12 +10,22 @@ SPEC.md leaves these open. Each says what the package does today.
 - **Does "rises only after the previous one has stepped down" cover the lower stages?** No, only the
   top. The newcomer climbs the rest while the previous one is stepping down.
 - **Does a move tear a component down?** Only as far as its new place demands. If the new parent is
-  still climbing, the component waits under the old one, and is bound by both until it moves.
+  still climbing, the component waits under the old one, and is bound by both until it moves. So
+  if the old parent is lowered or detached meanwhile, the component and all that's inside it come
+  down, and then climb again. The alternative is to hold the old parent up until the move is done.
+- **Should a component that's moving away compete for the top where it was?** It does until it has
+  moved. So if a background tab is sent to a parent that's off and then asks for the top, the active
+  tab steps down for it, and nobody has the top until the move is done. The alternative is to let it
+  compete there only while it's still in the top stage.
+- **Should a detach retry an old failed exit?** It doesn't. If an exit failed and the wish for it was
+  then withdrawn, a later detach hands out no step for that component until the caller retries.
 - **Should a tree know its own steps from those of a twin?** A report is accepted only if this tree
   has that very step running: the same component, direction, stage and number in the order of
   steps. So another tree's step is refused, unless it's alike in all of those, as it can be when two
   trees share ids and were given the same calls. Then it counts as this tree's. Telling those apart
   would take a name from the caller, or random numbers, which every importer would have to grant.
+- **Should an importer be able to compare steps?** It can't use `==` on a `Step` or a `Status`, though
+  the package's own tests can. It has to compare their fields.
 
 ## Rules that must always hold
 1. A child is never at a higher stage than its parent, even halfway through a step or a move.

@@ -62,13 +62,16 @@ A call that makes no sense fails with a `Refusal`, and changes nothing.
   step the other way. A failed exit therefore holds up its parent, its exclusive siblings and any
   detach. To abandon such a component, retry it and report its exits as completed.
 - **Moves.** A move happens as soon as there's room under the new parent. Until then
-  `status(id).is_moving` is true, and the component heads no higher than both parents allow. So to
-  keep it running, let the move finish before you lower or detach the old parent.
+  `status(id).is_moving` is true, the component heads no higher than both parents allow, and it
+  competes for the top under both. So to keep it running, let the move finish before you lower or
+  detach the old parent.
 - **Detaching.** `detach` and `report` return the ids that are gone, so that you can free what you
   keep for them.
 
 A call visits only the components that it could affect, and a move also visits its new ancestors. In
-trees of 100,000 components, wide or deep, a step took 1 to 3 microseconds on average.
+trees of 100,000 components, wide or deep, a step took 1 to 3 microseconds on average. But building
+a chain 10,000 deep by moves took 2 seconds, and that grows with the square of the depth, so give
+`attach` the parent where you can.
 
 ## What's proved, and what's tested
 These are proved of `Tree`, for any calls and any ladder. proved.stet has the first three, and
@@ -103,12 +106,14 @@ lifecycle.stet has each call's claims.
 
 **Only tested** are each component's target, which exclusive sibling gets the top, when a failed
 step comes back, when a move happens, the order of steps and of gone ids, which `Refusal` a call
-gets, and that a move which is refused as a cycle really is one. Besides examples, the tests make
-random calls on shuffled ladders of up to six stages, with many steps running at once. They compare
-each answer with a plain model, and check the rules on the steps that come out.
+gets, what `status` says of a waiting move or a failed step, and that a move which is refused as a
+cycle really is one. Besides examples, the tests make random calls on shuffled ladders of up to six
+stages, with many steps running at once. They compare each answer with a plain model, check the
+rules on the steps that come out, and check that a move only waits while something is in its way.
 
 **When you add the package,** `stet add` doesn't run its proofs, and so reports 1 call of `panic`, 6
 guards and 3 loops. The panic is the one in `sorted`, and three of the guards are those counters.
-The other three guards and the loops are proved here, though a program that says `must terminate`
-can't use those proofs. Your first `stet prove` or `stet release` repeats some of the package's
-proofs for your own types, which takes about a minute. slow/importer.sh checks that they pass there.
+The other three guards and the loops are proved here. Even so, a program that says `must terminate`
+or `must not panic` can't be released with this package, though `must only panic explicitly` is
+fine. Your first `stet prove` or `stet release` repeats some of the package's proofs for your own
+types, which takes about a minute. slow/importer.sh checks that they pass there.
