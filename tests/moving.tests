@@ -1,4 +1,4 @@
-import ./screens { active_window, only_step, run, tabbed_window }
+import ./screens { Screens, Stage, active_window, only_step, run, tabbed_window }
 
 test "a move to a parent that's high enough takes no steps" {
   var tree = tabbed_window()
@@ -125,4 +125,83 @@ test "a tab that failed to leave the top can be moved out of its window's way" {
   tree.detach("window")
   _ = run(edit tree)
   expect not tree.has("window")
+}
+
+// An active window whose inbox tab is active and whose search tab is visible, and a popup that's
+// off.
+fn window_and_popup() -> Screens {
+  var tree = Screens.new(Stage.all)
+  tree.attach("window")
+  for id in ["inbox", "search"] { tree.attach(id, parent: "window", group: "tabs") }
+  tree.attach("popup")
+  tree.set_desired("window", :at(:active))
+  tree.set_desired("search", :at(:visible))
+  tree.set_desired("inbox", :at(:active))
+  _ = run(edit tree)
+  tree
+}
+
+test "a tab that's torn off to a popup that's off leaves the active tab alone" {
+  var tree = window_and_popup()
+  tree.move("search", "popup")
+  tree.set_desired("search", :at(:active))
+  expect run(edit tree) == ["search exit visible", "search exit created"]
+  expect tree.level("search") == :off and tree.status("search").parent == "popup"
+  expect tree.level("inbox") == :at(:active)
+}
+
+test "a tab that's torn off waits a stage short of the top until it has moved" {
+  var tree = window_and_popup()
+  tree.set_desired("popup", :at(:active))
+  tree.move("search", "popup")
+  tree.set_desired("search", :at(:active))
+  expect tree.status("search").is_moving and tree.status("search").target == :at(:visible)
+  expect run(edit tree)
+    == ["popup enter created", "popup enter visible", "popup enter active", "search enter active"]
+  expect tree.level("inbox") == :at(:active) and tree.level("search") == :at(:active)
+}
+
+test "a tab whose move is canceled competes in its window again" {
+  var tree = window_and_popup()
+  tree.set_desired("popup", :at(:active))
+  tree.move("search", "popup")
+  tree.set_desired("search", :at(:active))
+  _ = only_step(edit tree, "popup enter created")
+
+  tree.move("search", "window")
+  tree.report(only_step(edit tree, "inbox exit active"), :completed)
+  _ = only_step(edit tree, "search enter active")
+}
+
+test "a tab whose move is canceled stays behind one that asked for the top after it" {
+  var tree = window_and_popup()
+  tree.move("search", "popup")
+  for id in ["search", "inbox"] { tree.set_desired(id, :at(:active)) }
+  tree.move("search", "window")
+  expect run(edit tree).is_empty()
+
+  tree.set_desired("inbox", :at(:visible))
+  expect run(edit tree) == ["inbox exit active", "search enter active"]
+}
+
+test "an active tab keeps the top in its window until it has moved" {
+  var tree = window_and_popup()
+  tree.set_desired("search", :at(:active))
+  _ = run(edit tree)
+
+  tree.set_desired("popup", :at(:active))
+  tree.move("search", "popup")
+  expect run(edit tree)
+    == ["popup enter created", "popup enter visible", "popup enter active", "inbox enter active"]
+  expect tree.level("search") == :at(:active) and tree.status("search").parent == "popup"
+}
+
+test "a tab that's moving away gives the top back as soon as it has left it" {
+  var tree = window_and_popup()
+  tree.set_desired("search", :at(:active))
+  _ = run(edit tree)
+
+  tree.move("search", "popup")
+  expect run(edit tree)
+    == ["search exit active", "inbox enter active, search exit visible", "search exit created"]
 }
