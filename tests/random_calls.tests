@@ -165,12 +165,48 @@ fn Trial.check_rules(self) {
 
   for id, _ in @model.components {
     if @tree.status(id).is_moving { expect @is_move_blocked(id, firm, touched) }
+    if @is_held_short(id) { expect @has_reason_to_stop_short(id, touched) }
   }
 }
 
+// Whether a component isn't heading for the top, though it wants it and its parents are.
+fn Trial.is_held_short(self, id: Id) -> Bool {
+  component = @model.components[id]
+  top = @level_at(@model.top)
+  @wants_top(id)
+    and @tree.status(id).target != top
+    and [component.parent, component.destination]
+      .filter_map(parent => parent)
+      .all(parent => @tree.status(parent).target == top)
+}
+
+// Nobody goes without the top for a sibling that won't use it. So a rival that wants it has to be
+// in it already, or to be there once every move has happened. The only other reason is that the
+// component is itself on its way to another parent, and hasn't got the top where it is.
+fn Trial.has_reason_to_stop_short(self, id: Id, touched: Set<(Id, Stage)>) -> Bool {
+  held = @model.components[id]
+  top = @stages[@model.top - 1]
+  if held.group is none { return false }
+  if held.destination != held.parent and not touched.has((id, top)) { return true }
+
+  parents = [held.parent, held.destination]
+  @model.components.any((other, rival) => {
+    will_use_top =
+      parents.has(rival.destination) or (parents.has(rival.parent) and touched.has((other, top)))
+    other != id and rival.group == held.group and @wants_top(other) and will_use_top
+  })
+}
+
+fn Trial.wants_top(self, id: Id) -> Bool {
+  component = @model.components[id]
+  component.desired == @model.top
+    and (component.cap else @model.top) == @model.top
+    and component.failed?.direction != :enter
+}
+
 // A move may only wait for a stage that the new parent lacks, or for a top that an exclusive
-// sibling there has or wants. This reads the caller's wishes from the model, and none of its
-// decisions.
+// sibling there has, or wants and isn't moving away from. This reads the caller's wishes from the
+// model, and none of its decisions.
 fn Trial.is_move_blocked(self, id: Id, firm: Set<(Id, Stage)>, touched: Set<(Id, Stage)>) -> Bool {
   mover = @model.components[id]
   if mover.destination is some(parent)
@@ -182,10 +218,7 @@ fn Trial.is_move_blocked(self, id: Id, firm: Set<(Id, Stage)>, touched: Set<(Id,
   if mover.group is none or not touched.has((id, top)) { return false }
   @model.components.any((other, rival) => {
     has_top = rival.parent == mover.destination and touched.has((other, top))
-    wants_top = [rival.parent, rival.destination].has(mover.destination)
-      and rival.desired == @model.top
-      and (rival.cap else @model.top) == @model.top
-      and rival.failed?.direction != :enter
+    wants_top = rival.destination == mover.destination and @wants_top(other)
     other != id and rival.group == mover.group and (has_top or wants_top)
   })
 }
@@ -263,9 +296,10 @@ test "a long, busy run agrees with the model and keeps the rules" (seed: u64) {
 
 // Moves and exclusive groups seldom meet in the runs above. Here the first components are windows,
 // and four more are tabs that keep moving between them and asking for the top. With three windows,
-// two tabs that are both at the top can be waiting for the same place.
+// two tabs that are both at the top can be waiting for the same place. With three stages, a tab can
+// leave the top and still have to wait.
 test "tabs that move between windows agree with the model and keep the rules" (seed: u64) {
-  top = Top(each(1..=2))
+  top = Top(each(1..=3))
   windows = each(2..=3)
   count = windows + 4
   var rng = random.new(seed), trial = Trial(top, edit rng)
