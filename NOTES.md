@@ -13,10 +13,11 @@ SPEC.md leaves these open. Each says what the package does today.
   still climbing, the component waits under the old one, and is bound by both until it moves. So
   if the old parent is lowered or detached meanwhile, the component and all that's inside it come
   down, and then climb again. The alternative is to hold the old parent up until the move is done.
-- **Should a component that's moving away compete for the top where it was?** It does until it has
-  moved. So if a background tab is sent to a parent that's off and then asks for the top, the active
-  tab steps down for it, and nobody has the top until the move is done. The alternative is to let it
-  compete there only while it's still in the top stage.
+- **May a waiting mover outbid an old sibling under its new parent?** It does. Send an active tab
+  and a background tab of one window to the same popup, and ask for the background one to be
+  active: the active one steps down while both are still waiting. Rule 9, read to the letter,
+  forbids that, but the owner also said that competing under the new parent doesn't change. So rule
+  9 is taken to be about the old parent's top.
 - **Should a detach retry an old failed exit?** It doesn't. If an exit failed and the wish for it was
   then withdrawn, a later detach hands out no step for that component until the caller retries.
 - **Should a tree know its own steps from those of a twin?** A report is accepted only if this tree
@@ -40,6 +41,8 @@ SPEC.md leaves these open. Each says what the package does today.
 7. A step names the component, direction and stage that were begun, and a report ends that step and
    no other.
 8. No call hangs or panics, and no component is ever inside itself.
+9. A component that's waiting to move, and isn't in the top stage, never keeps an old sibling from
+   the top or makes it step down.
 
 ## Other rules
 - The steps of one batch are in the order that their components were attached.
@@ -51,7 +54,8 @@ SPEC.md leaves these open. Each says what the package does today.
 - An exclusive component that's in the top stage only moves once no sibling in its new group is
   there, or is ahead of it in the order of asking. One that no longer wants the top comes after all
   that do.
-- A second move replaces one that's waiting, and a move to the current parent cancels it.
+- A second move replaces one that's waiting, and a move to the current parent cancels it. The
+  component then competes there again, with the place that it had in the order of asking.
 - A move is refused as a cycle if the new parent is inside the component, or is still moving in or
   out of it.
 - A moving component is detached along with its new parent, and outlives its old one.

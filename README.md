@@ -62,9 +62,11 @@ A call that makes no sense fails with a `Refusal`, and changes nothing.
   step the other way. A failed exit therefore holds up its parent, its exclusive siblings and any
   detach. To abandon such a component, retry it and report its exits as completed.
 - **Moves.** A move happens as soon as there's room under the new parent. Until then
-  `status(id).is_moving` is true, the component heads no higher than both parents allow, and it
-  competes for the top under both. So to keep it running, let the move finish before you lower or
-  detach the old parent.
+  `status(id).is_moving` is true, and the component heads no higher than both parents allow. So to
+  keep it running, let the move finish before you lower or detach the old parent. An exclusive one
+  competes for the top under its new parent at once, and under the old one only while it's in the
+  top stage, which includes entering or leaving it. Otherwise its old siblings ignore it, and it
+  stops a stage short until it has moved.
 - **Detaching.** `detach` and `report` return the ids that are gone, so that you can free what you
   keep for them.
 
@@ -109,7 +111,8 @@ step comes back, when a move happens, the order of steps and of gone ids, which 
 gets, what `status` says of a waiting move or a failed step, and that a move which is refused as a
 cycle really is one. Besides examples, the tests make random calls on shuffled ladders of up to six
 stages, with many steps running at once. They compare each answer with a plain model, check the
-rules on the steps that come out, and check that a move only waits while something is in its way.
+rules on the steps that come out, and check that a move only waits while something is in its way,
+and that nobody goes without the top for a sibling that won't use it.
 
 **When you add the package,** `stet add` doesn't run its proofs, and so reports 1 call of `panic`, 6
 guards and 3 loops. The panic is the one in `sorted`, and three of the guards are those counters.

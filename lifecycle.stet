@@ -175,8 +175,9 @@ pub fn Tree.remove_cap(edit self, id: Id) fails Refusal {
 // keeps its desired level, its cap and its group, and comes down only as far as it has to.
 //
 // The move happens as soon as there's room, which may be at once. Until then the component stays
-// with its old parent, and heads no higher than both parents allow. A second move replaces the
-// first.
+// with its old parent, and heads no higher than both parents allow. If it's exclusive and isn't in
+// the top stage, it leaves the top to its old siblings, and stops a stage short until it has moved.
+// A second move replaces the first.
 pub fn Tree.move(edit self, id: Id, parent: Id?) fails Refusal {
   claim if succeeds { (old self).is_staying(id) and (old self).can_hold(parent) }
   claim if (old self).is_staying(id) and (old self).can_hold(parent) {

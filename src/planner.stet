@@ -225,12 +225,13 @@ pub fn Planner.move(edit self, serial: Serial, parent: Serial?) -> Bool {
   prove if parent is some(above) { @layers.depth(above) < @layers.depth(serial) }
 
   @cancel_move(serial)
+  @withdraw(serial)
   if parent != @positions.all[serial].parent {
-    @withdraw(serial)
     @plans[serial].move = Move { to: parent }
     if parent is some(above) { @plans[above].dependents.add(serial) }
-    @contend(serial)
   }
+
+  @contend(serial)
 
   // These steps keep the search short, which matters to importers (see slow/importer.sh).
   prove every other: Serial { @is_staying(other) == (old self).is_staying(other) }
@@ -468,13 +469,16 @@ fn Planner.withdraw_under(edit self, serial: Serial, parent: Serial?) {
   @mark_favorite(seat)
 }
 
-// A component contends if it would like the top, or hasn't left it yet.
+// A component contends if it would like the top, or hasn't left it yet. Under a parent that it's
+// moving away from, it only contends until it has left the top, and so can't enter it there.
 fn Planner.contend(edit self, serial: Serial) {
   proved require @plans.has(serial)
   claim @has_same_components(old self)
 
-  if max(@plans[serial].own_limit(), @positions.all[serial].highest()) < @positions.top { return }
-  for parent in @parents_of(serial) {
+  is_in_top = @positions.all[serial].highest() == @positions.top
+  if not is_in_top and @plans[serial].own_limit() < @positions.top { return }
+  parents = if is_in_top { @parents_of(serial) } else { [@destination_of(serial)] }
+  for parent in parents {
     seat = @seat_under(serial, parent) else return
     @mark_favorite(seat)
     @contenders.add(seat, @bid_of(serial), serial)
@@ -488,8 +492,9 @@ fn Planner.bid_of(self, serial: Serial) -> Bid {
   (plan.own_limit() == @positions.top, plan.rank)
 }
 
-// A moving component is bound by both parents, and contends under both. If it ignored the old one,
-// it could hold the top there while it waits for a new parent that's waiting for the same seat.
+// A moving component is bound by both parents, and needs the seat under both to head for the top.
+// If it ignored the old one, it could hold the top there while it waits for a new parent that's
+// waiting for the same seat.
 fn Planner.parents_of(self, serial: Serial) -> List<Serial?> {
   proved require @plans.has(serial)
 

@@ -142,7 +142,7 @@ fn Model.can_move(self, id: Id) -> Bool {
   // One that's on its way down gives way to any that wants the top, or is in it and wished later.
   not @components.any(
     (other, rival) => @share_group(id, other)
-      and rival.parents().has(component.destination)
+      and @competes_under(other, component.destination)
       and (rival.would_reach() == @top or (rival.touches(@top) and @wished_later(other, id)))
   )
 }
@@ -165,12 +165,18 @@ fn Model.share_group(self, id: Id, other: Id) -> Bool {
   id != other and a.group is not none and a.group == b.group
 }
 
+// One that's waiting to move competes under its old parent only while it's in the top stage.
+fn Model.competes_under(self, id: Id, parent: Id?) -> Bool {
+  component = @components[id]
+  parent == component.destination or (parent == component.parent and component.touches(@top))
+}
+
 // Whether an exclusive sibling that could reach the top has asked for it since this one did.
 fn Model.is_outbid(self, id: Id, parent: Id?) -> Bool {
   asked = @wishers.find(id) else return false
   @wishers[asked..].any(
     other => @share_group(id, other)
-      and @components[other].parents().has(parent)
+      and @competes_under(other, parent)
       and @components[other].would_reach() == @top
   )
 }
@@ -179,7 +185,8 @@ pub fn Model.target(self, id: Id) -> Int {
   component = @components[id]
   var target = component.would_reach()
   for parent in component.parents() {
-    if @is_outbid(id, parent) { target = min(target, @top - 1) }
+    has_stood_aside = component.group is not none and not @competes_under(id, parent)
+    if has_stood_aside or @is_outbid(id, parent) { target = min(target, @top - 1) }
     if parent is some(above) { target = min(target, @target(above)) }
   }
 

@@ -196,6 +196,19 @@ test "an active tab keeps the top in its window until it has moved" {
   expect tree.level("search") == :at(:active) and tree.status("search").parent == "popup"
 }
 
+test "two tabs that are moving to the same popup compete for the top there" {
+  var tree = window_and_popup()
+  tree.set_desired("popup", :at(:active))
+  for id in ["inbox", "search"] { tree.move(id, "popup") }
+  tree.set_desired("search", :at(:active))
+  expect run(edit tree) == [
+    "inbox exit active, popup enter created",
+    "popup enter visible",
+    "popup enter active",
+    "search enter active",
+  ]
+}
+
 test "a tab that's moving away gives the top back as soon as it has left it" {
   var tree = window_and_popup()
   tree.set_desired("search", :at(:active))
