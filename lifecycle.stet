@@ -215,6 +215,14 @@ pub fn Tree.detach(edit self, id: Id) -> ignorable List<Id> fails Refusal {
     }
   }
 
+  // A component begins its detach with no failed step to hold it up. Every other keeps its own.
+  claim every other: Id {
+    if (old self).facts(other) is some(before) and @facts(other) is some(after) {
+      after.failed
+        == if after.is_detaching and not before.is_detaching { none } else { before.failed }
+    }
+  }
+
   // It spares whatever isn't inside the component.
   claim every other: Id {
     if other != id and (old self).facts(other) is some(before) and not before.is_detaching {

@@ -33,6 +33,8 @@ type Trial {
   reported: List<Step<Id, Stage>> = [],
   // Which component has entered which stage and not left it, going by the reported steps alone.
   entered: Set<(Id, Stage)> = Set(),
+  // The components that have had a step fail since their detach began.
+  failed_while_detaching: Set<Id> = Set(),
 }
 
 // The stages are shuffled numbers, so one that's mistaken for its height or its index names
@@ -85,6 +87,8 @@ fn Trial.make(edit self, call: Call) {
   @model.settle()
   expect gone.sorted() == before.keys().filter(id => not @model.components.has(id)).sorted()
 
+  for id in gone { @failed_while_detaching.swap_remove(id) }
+
   // Children are gone before their parents.
   for index, id in gone {
     if before[id].parent is some(parent) { expect not gone[..index].has(parent) }
@@ -125,6 +129,8 @@ fn Trial.report(edit self, index: Int, outcome: Outcome) -> List<Id> {
       :enter => @entered.add((step.component, step.stage))
       :exit => @entered.swap_remove((step.component, step.stage))
     }
+  } else if @tree.status(step.component).is_detaching {
+    @failed_while_detaching.add(step.component)
   }
 
   @tree.report(step, outcome)
@@ -223,9 +229,14 @@ fn Trial.is_move_blocked(self, id: Id, firm: Set<(Id, Stage)>, touched: Set<(Id,
   })
 }
 
-// Retries and completes every step, and expects everything to have arrived.
+// Retries and completes every step, and expects everything to have arrived. A detach has to end
+// with no retry of a step that failed before it began.
 fn Trial.drain(edit self) {
-  for id in 0..7 { @make(:retry(id)) }
+  for id in 0..7 {
+    is_detaching = @model.components.get(id)?.is_detaching else false
+    if not is_detaching or @failed_while_detaching.has(id) { @make(:retry(id)) }
+  }
+
   @make(:next_steps)
   while not @running.is_empty() {
     @make(:report(0, :completed))
