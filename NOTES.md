@@ -18,8 +18,6 @@ SPEC.md leaves these open. Each says what the package does today.
   active: the active one steps down while both are still waiting. Rule 9, read to the letter,
   forbids that, but the owner also said that competing under the new parent doesn't change. So rule
   9 is taken to be about the old parent's top.
-- **Should a detach retry an old failed exit?** It doesn't. If an exit failed and the wish for it was
-  then withdrawn, a later detach hands out no step for that component until the caller retries.
 - **Should a tree know its own steps from those of a twin?** A report is accepted only if this tree
   has that very step running: the same component, direction, stage and number in the order of
   steps. So another tree's step is refused, unless it's alike in all of those, as it can be when two
@@ -43,6 +41,8 @@ SPEC.md leaves these open. Each says what the package does today.
 8. No call hangs or panics, and no component is ever inside itself.
 9. A component that's waiting to move, and isn't in the top stage, never keeps an old sibling from
    the top or makes it step down.
+10. A component that's being detached is never held up by a step of its own that failed before its
+    detach began.
 
 ## Other rules
 - The steps of one batch are in the order that their components were attached.

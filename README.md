@@ -58,9 +58,9 @@ A call that makes no sense fails with a `Refusal`, and changes nothing.
 
 - **Exclusive siblings.** The top goes to the last one to ask for it, and the others stop a stage
   short. If that one withdraws, is capped or fails an entry, the one before gets the top back.
-- **Failures.** A failed step leaves its component where it was, until you call `retry` or it takes a
-  step the other way. A failed exit therefore holds up its parent, its exclusive siblings and any
-  detach. To abandon such a component, retry it and report its exits as completed.
+- **Failures.** A failed step leaves its component where it was, until you call `retry`, it takes a
+  step the other way, or its detach begins. A failed exit therefore holds up its parent and its
+  exclusive siblings. To abandon such a component, retry it and report its exits as completed.
 - **Moves.** A move happens as soon as there's room under the new parent. Until then
   `status(id).is_moving` is true, and the component heads no higher than both parents allow. So to
   keep it running, let the move finish before you lower or detach the old parent. An exclusive one
@@ -68,7 +68,9 @@ A call that makes no sense fails with a `Refusal`, and changes nothing.
   top stage, which includes entering or leaving it. Otherwise its old siblings ignore it, and it
   stops a stage short until it has moved.
 - **Detaching.** `detach` and `report` return the ids that are gone, so that you can free what you
-  keep for them.
+  keep for them. A detach forgets the failed step of each component that it begins to detach, as
+  `retry` would, but an exit that fails after that holds it up until you retry. A component that was
+  already being detached keeps its failed step, and so does one that's moving out.
 
 A call visits only the components that it could affect, and a move also visits its new ancestors. In
 trees of 100,000 components, wide or deep, a step took 1 to 3 microseconds on average. But building
@@ -93,6 +95,8 @@ lifecycle.stet has each call's claims.
   else changes a level.
 - A component is only forgotten once it's been detached and is off the ladder, and the call that
   forgets it returns its id.
+- `detach` forgets the failed step of each component that it begins to detach, and of no other that
+  remains.
 - A refused call changes nothing. A call is refused just when an id, a stage, a step or a detach
   rules it out, or when a move is turned down as a cycle. No move ever makes a cycle.
 - Every call ends, and none of the package's lookups or indexes can fail.

@@ -199,6 +199,8 @@ pub fn Tree.move(edit self, id: Id, parent: Id?) fails Refusal {
 // Brings a component and everything inside it down and off the ladder, and then forgets them. This
 // can't be undone, so for a component that may come back, set its desired level to off instead.
 //
+// Each component that it begins to detach has its failed step forgotten, as by retry.
+//
 // Returns the components that are gone at once, children first. The rest are returned by report.
 pub fn Tree.detach(edit self, id: Id) -> ignorable List<Id> fails Refusal {
   claim succeeds == (old self).is_staying(id)
@@ -282,8 +284,9 @@ pub fn Tree.next_steps(edit self) -> List<Step<Id, Stage>> {
 }
 
 // Reports how a step ended. One that failed leaves its component where it was, and isn't handed
-// out again until you call retry, or the component takes a step the other way. After a failed exit
-// the component is still in that stage, so whatever needs it out of the way waits.
+// out again until you call retry, or the component takes a step the other way or begins to be
+// detached. After a failed exit the component is still in that stage, so whatever needs it out of
+// the way waits.
 //
 // Returns the detached components that are gone now, children first. Their ids can be used again.
 pub fn Tree.report(edit self, step: Step<Id, Stage>, outcome: Outcome) -> ignorable List<Id>

@@ -24,7 +24,7 @@ pub data Plan {
   cap: Height,
   target: Height = 0,
   running: Step? = none,
-  // The last step to end, if it failed and hasn't been retried.
+  // The last step to end, if it failed and no retry or detach has forgotten it.
   failed: Step? = none,
   move: Move? = none,
   is_detaching: Bool = false,
@@ -316,6 +316,7 @@ fn Planner.bound_for(self, parent: Serial) -> List<Serial> {
   bound
 }
 
+// Begins a component's detach, which no earlier failure of its own may hold up.
 fn Planner.mark_detaching(edit self, serial: Serial) {
   proved require @plans.has(serial)
   claim identical(@positions, old @positions)
@@ -324,7 +325,8 @@ fn Planner.mark_detaching(edit self, serial: Serial) {
     (old @plans).get(other) is some(before)
       and plan.target == before.target
       and if other == serial {
-        plan.move is none and plan.has_same_state(Plan { ..before, is_detaching: true })
+        plan.move is none
+          and plan.has_same_state(Plan { ..before, is_detaching: true, failed: none })
       } else {
         plan.move == before.move and plan.has_same_state(before)
       }
@@ -335,6 +337,7 @@ fn Planner.mark_detaching(edit self, serial: Serial) {
   @cancel_move(serial)
   @withdraw(serial)
   @plans[serial].is_detaching = true
+  @plans[serial].failed = none
   @stale.push_back(serial)
 }
 

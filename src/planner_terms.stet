@@ -96,7 +96,8 @@ pub spec fn Planner.only_began(self, steps: [Step], before: Planner) -> Bool {
 }
 
 // Whether nothing has happened since, except to a component and what's inside it. Those keep their
-// heights and their steps, and are only gone if they were off the ladder.
+// heights and their running steps, and are only gone if they were off the ladder. They only keep a
+// failed step if they were being detached already.
 pub spec fn Planner.only_detached(self, root: Serial, before: Planner) -> Bool {
   @positions.top == before.positions.top
     and (every serial: Serial { @knows(serial) == before.knows(serial) })
@@ -107,7 +108,9 @@ pub spec fn Planner.only_detached(self, root: Serial, before: Planner) -> Bool {
           and @goes_with(root, serial, before)
           and match @facts(serial) {
             none => earlier.height == 0 and earlier.running is none
-            some(now) => now.height == earlier.height and now.running == earlier.running
+            some(now) => now.height == earlier.height
+              and now.running == earlier.running
+              and now.failed == if earlier.is_detaching { earlier.failed } else { none }
           })
     }
 }

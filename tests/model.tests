@@ -57,6 +57,7 @@ pub fn Model.detach(edit self, id: Id) fails Refusal {
   @check_staying(id)
   for inner in @components.keys().filter(other => @will_be_within(other, id)) {
     edit component = @components[inner]
+    if not component.is_detaching { component.failed = none }
     component.is_detaching = true
     component.desired = 0
     component.destination = component.parent
