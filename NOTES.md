@@ -1,30 +1,11 @@
 # Notes
 
 ## Open questions
-SPEC.md leaves these open. Each says what the package does today.
-- **What does a failed exit mean?** The component is still in that stage, so its parent and its
-  exclusive siblings wait until the caller retries. Counting it as gone would let a parent be torn
-  down around a live child.
-- **Which exclusive sibling gets the top?** The one that asked for it last, among those that aren't
-  capped below it and haven't failed an entry. When it withdraws, the one before gets the top back.
-- **Does "rises only after the previous one has stepped down" cover the lower stages?** No, only the
-  top. The newcomer climbs the rest while the previous one is stepping down.
-- **Does a move tear a component down?** Only as far as its new place demands. If the new parent is
-  still climbing, the component waits under the old one, and is bound by both until it moves. So
-  if the old parent is lowered or detached meanwhile, the component and all that's inside it come
-  down, and then climb again. The alternative is to hold the old parent up until the move is done.
 - **May a waiting mover outbid an old sibling under its new parent?** It does. Send an active tab
   and a background tab of one window to the same popup, and ask for the background one to be
   active: the active one steps down while both are still waiting. Rule 9, read to the letter,
   forbids that, but the owner also said that competing under the new parent doesn't change. So rule
   9 is taken to be about the old parent's top.
-- **Should a tree know its own steps from those of a twin?** A report is accepted only if this tree
-  has that very step running: the same component, direction, stage and number in the order of
-  steps. So another tree's step is refused, unless it's alike in all of those, as it can be when two
-  trees share ids and were given the same calls. Then it counts as this tree's. Telling those apart
-  would take a name from the caller, or random numbers, which every importer would have to grant.
-- **Should an importer be able to compare steps?** It can't use `==` on a `Step` or a `Status`, though
-  the package's own tests can. It has to compare their fields.
 
 ## Rules that must always hold
 1. A child is never at a higher stage than its parent, even halfway through a step or a move.
@@ -48,6 +29,14 @@ SPEC.md leaves these open. Each says what the package does today.
 - The steps of one batch are in the order that their components were attached.
 - The ids that are gone are listed with each child before its parent.
 - A wish that's withdrawn before the next call of `next_steps` causes no step.
+- A failed exit leaves the component in that stage. Counting it as gone would let a parent be torn
+  down around a live child.
+- Exclusivity covers only the top stage. A newcomer climbs the rest while the previous one is
+  stepping down.
+- A component that's waiting to move is held down by both parents. If the old one is lowered or
+  detached meanwhile, the component and all that's inside it come down, and then climb again.
+- An importer can use `==` on a `Step` and on a `Status`. Copies of one step are equal, and two
+  steps that a tree handed out separately never are.
 - Setting a desired level doesn't retry a failed step, so a caller that restates its wishes can't
   fall into a loop of failures.
 - A component keeps its group, and its place in the order of asking, when it moves.
