@@ -35,8 +35,6 @@
   stepping down.
 - A component that's waiting to move is held down by both parents. If the old one is lowered or
   detached meanwhile, the component and all that's inside it come down, and then climb again.
-- An importer can use `==` on a `Step` and on a `Status`. Copies of one step are equal, and two
-  steps that a tree handed out separately never are.
 - Setting a desired level doesn't retry a failed step, so a caller that restates its wishes can't
   fall into a loop of failures.
 - A component keeps its group, and its place in the order of asking, when it moves.

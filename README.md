@@ -71,6 +71,9 @@ A call that makes no sense fails with a `Refusal`, and changes nothing.
   keep for them. A detach forgets the failed step of each component that it begins to detach, as
   `retry` would, but an exit that fails after that holds it up until you retry. A component that was
   already being detached keeps its failed step, and so does one that's moving out.
+- **Comparing.** `==` works on a `Step` and on a `Status`. Copies of one step are equal, and two
+  steps that a tree handed out separately never are, even if one is a retry of the other. So
+  `tree.status(id).running == step` says whether the step that you hold is the one that's running.
 
 A call visits only the components that it could affect, and a move also visits its new ancestors. In
 trees of 100,000 components, wide or deep, a step took 1 to 3 microseconds on average. But building
@@ -112,11 +115,12 @@ lifecycle.stet has each call's claims.
 
 **Only tested** are each component's target, which exclusive sibling gets the top, when a failed
 step comes back, when a move happens, the order of steps and of gone ids, which `Refusal` a call
-gets, what `status` says of a waiting move or a failed step, and that a move which is refused as a
-cycle really is one. Besides examples, the tests make random calls on shuffled ladders of up to six
-stages, with many steps running at once. They compare each answer with a plain model, check the
-rules on the steps that come out, and check that a move only waits while something is in its way,
-and that nobody goes without the top for a sibling that won't use it.
+gets, what `status` says of a waiting move or a failed step, that separate steps are never equal,
+and that a move which is refused as a cycle really is one. Besides examples, the tests make random
+calls on shuffled ladders of up to six stages, with many steps running at once. They compare each
+answer with a plain model, and check the rules on the steps that come out. They also check that a
+move only waits while something is in its way, that nobody goes without the top for a sibling that
+won't use it, and that a detach ends with no retry of a step that failed before it began.
 
 **When you add the package,** `stet add` doesn't run its proofs, and so reports 1 call of `panic`, 6
 guards and 3 loops. The panic is the one in `sorted`, and three of the guards are those counters.

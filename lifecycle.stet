@@ -31,6 +31,10 @@ pub type Step<Id, Stage> {
   planned: planner.Step,
 }
 
+// Copies of one step are equal, and two steps that a tree handed out separately never are, even if
+// one is a retry of the other.
+Step is Equal
+
 // Where a component is, and what it's waiting for.
 pub data Status<Id, Stage> {
   parent: Id?,

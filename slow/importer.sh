@@ -1,7 +1,7 @@
 #!/bin/sh
 # A program that imports the package proves its guards again, for its own ids and stages, and without
 # proofs/found. If a proof only just passes here, that program can't be released. So run this from the
-# project's top after any change to a proof. It takes about a minute.
+# project's top after any change to a proof. It takes a few minutes.
 set -eu
 package=$PWD
 user=$(mktemp -d)
@@ -23,7 +23,13 @@ fn exercise<Id: Key + Copy + Owned, Stage: Key + Copy + Owned>(a: Id, b: Id, low
   tree.remove_cap(a)
   tree.retry(a)
   tree.move(b, none)
-  for step in tree.next_steps() { tree.report(step, :completed) }
+  tree.set_desired(b, :at(low))
+  for step in tree.next_steps() {
+    status = tree.status(step.component)
+    if status.running != step or status != tree.status(step.component) { panic("copies differ") }
+    tree.report(step, :completed)
+  }
+
   Console.print("{tree.level(a) == :off} {tree.status(a).is_moving} {tree.has(b)}")
   tree.detach(a)
 }
@@ -35,3 +41,4 @@ fn main() {
 END
 stet prove --fresh
 stet release
+stet run src/main.stet

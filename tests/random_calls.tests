@@ -115,6 +115,7 @@ fn Trial.start_steps(edit self) {
   expect steps.map(step => @action_of(step)) == @model.next_steps()
   for step in steps {
     expect not @running.any(other => other.component == step.component)
+    expect not @reported.has(step)
     expect @entered.has((step.component, step.stage)) == (step.direction == :exit)
     @running.push(step)
   }
