@@ -81,6 +81,29 @@ fn merge_windows() -> Int {
   run(edit scene)
 }
 
+// Every tab but the active one is sent to a popup that's off, and asks for the top. The active tab
+// takes no step.
+fn tear_off_tabs() -> Int {
+  var scene = scene_of(_ => 0, "tabs")
+  scene.attach(size)
+  _ = run(edit scene)
+  for id in 1..size - 1 {
+    scene.move(id, size)
+    scene.set_desired(id, :at(:active))
+  }
+
+  run(edit scene)
+}
+
+fn detach_after_failed_exits() -> Int {
+  var scene = scene_of(_ => 0)
+  _ = run(edit scene)
+  scene.set_desired(0, :at(:visible))
+  for step in scene.next_steps() { scene.report(step, :failed) }
+  scene.detach(0)
+  run(edit scene)
+}
+
 fn main() {
   measure("wide", 6 * size, () => raise_and_detach(scene_of(_ => 0)))
   measure("deep", 6 * size, () => raise_and_detach(scene_of(id => id - 1)))
@@ -88,4 +111,6 @@ fn main() {
   measure("tabs", 2 * (size - 1), () => switch_to_each_tab())
   measure("moves", 2 * (size - 1), () => move_all_to_a_lower_parent())
   measure("merge", size - 1, () => merge_windows())
+  measure("tear-offs", 2 * (size - 2), () => tear_off_tabs())
+  measure("failed exits", 3 * size, () => detach_after_failed_exits())
 }
