@@ -39,8 +39,8 @@
   fall into a loop of failures.
 - A component keeps its group, and its place in the order of asking, when it moves.
 - An exclusive component that's in the top stage only moves once no sibling in its new group is
-  there, or is ahead of it in the order of asking. One that no longer wants the top comes after all
-  that do.
+  there, or competes there and is ahead of it in the order of asking. One that no longer wants the
+  top comes after all that do.
 - A second move replaces one that's waiting, and a move to the current parent cancels it. The
   component then competes there again, with the place that it had in the order of asking.
 - A move is refused as a cycle if the new parent is inside the component, or is still moving in or
