@@ -375,6 +375,15 @@ pub fn Tree.status(self, id: Id) -> Status<Id, Stage> fails Refusal {
   }
 }
 
+// Returns the child of a parent, or with none the root, that's in a group's top stage, counting one
+// that's entering or leaving it. One that's waiting to move is still its old parent's child.
+pub fn Tree.holder(self, parent: Id?, group: Text) -> Id? fails Refusal {
+  claim succeeds == if parent is some(id) { @has(id) }
+
+  above = parent.map(id => @names.serials.get(id) else fail Refusal.unknown_parent)
+  @names.id_of(try @planner.positions.holder((above, group)))
+}
+
 // Every tree numbers its components and steps alike, so the numbers alone would let in a step from
 // another tree.
 fn Tree.is_running(self, step: Step<Id, Stage>) -> Bool {

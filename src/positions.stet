@@ -172,6 +172,9 @@ pub fn Positions.reparent(edit self, serial: Serial, parent: Serial?) -> Bool {
   true
 }
 
+// The component that's in a seat, counting one that's entering or leaving it.
+pub fn Positions.holder(self, seat: Seat) -> Serial? { @index.holders.get(seat) }
+
 // Whether a component's parent and siblings leave room for it in this position.
 fn Positions.has_room(self, serial: Serial, position: Position) -> Bool {
   proved require if position.parent is some(parent) { @all.has(parent) }
@@ -179,7 +182,7 @@ fn Positions.has_room(self, serial: Serial, position: Position) -> Bool {
   ceiling = if position.parent is some(parent) { @all[parent].lowest() } else { @top }
   if position.highest() > ceiling { return false }
   seat = position.held_seat(@top) else return true
-  holder = @index.holders.get(seat) else return true
+  holder = @holder(seat) else return true
   holder == serial
 }
 

@@ -68,3 +68,35 @@ test "only siblings in the same group exclude each other" {
   for id in others { expect tree.level(id) == :at(:active) }
   expect tree.level("inbox") == :at(:active)
 }
+
+test "a tab is the holder from the start of its entry to the end of its exit" {
+  var tree = tabbed_window()
+  tree.set_desired("drafts", :at(:active))
+  exit = only_step(edit tree, "inbox exit active")
+  expect tree.holder("window", "tabs") == "inbox"
+  tree.report(exit, :completed)
+  expect tree.holder("window", "tabs") is none
+  _ = only_step(edit tree, "drafts enter active")
+  expect tree.holder("window", "tabs") == "drafts"
+}
+
+test "each parent has its own holder, and so do the roots" {
+  var tree = tabbed_window()
+  expect tree.holder(none, "tabs") is none
+  tree.attach("search", group: "tabs")
+  tree.set_desired("search", :at(:active))
+  _ = run(edit tree)
+  expect tree.holder(none, "tabs") == "search" and tree.holder("window", "tabs") == "inbox"
+}
+
+test "an unused name has no holder, and an unknown parent is refused" {
+  tree = tabbed_window()
+  expect tree.holder("window", "dialogs") is none
+  expect tree.holder("door", "tabs") fails :unknown_parent
+}
+
+test "a window that's being detached still has its holder" {
+  var tree = tabbed_window()
+  tree.detach("window")
+  expect tree.holder("window", "tabs") == "inbox"
+}

@@ -99,6 +99,13 @@ pub fn Model.retry(edit self, id: Id) fails Refusal {
   @components[id].failed = none
 }
 
+pub fn Model.holder(self, parent: Id?, group: Text) -> Id? {
+  @components.keys().first_where(id => {
+    component = @components[id]
+    component.parent == parent and component.group == group and component.touches(@top)
+  })
+}
+
 fn Model.check_component(self, id: Id) fails Refusal {
   if not @components.has(id) { fail :unknown_component }
 }

@@ -147,6 +147,9 @@ fn Trial.check_statuses(self) {
     expect status.is_detaching == component.is_detaching
     expect status.running.map(step => @action_of(step)) == component.running
     expect status.failed.map(step => @action_of(step)) == component.failed
+    if component.group is some(group) {
+      expect @tree.holder(component.parent, group) == @model.holder(component.parent, group)
+    }
   }
 }
 
