@@ -11,7 +11,7 @@ must terminate
 
 import ./src/names { Names }
 import ./src/planner { Facts, Planner }
-import ./src/positions { Height, Serial }
+import ./src/positions { Group, Height, Seat, Serial }
 
 // A component at a stage is in every stage below it too. One that's off is in none.
 pub type Level<Stage> = off | at(Stage)
@@ -61,6 +61,7 @@ pub table Refusal   | message: Str {
   detaching         | "the component is being detached"
   parent_detaching  | "the parent is being detached"
   not_running       | "the step isn't running, so it may have been reported already, or be another tree's"
+  group_in_use      | "a component that's still attached is in the group"
 }
 
 Refusal is Shown {
@@ -76,6 +77,9 @@ pub type Tree<Id: Key + Copy + Owned, Stage: Key + Copy + Owned> {
 }
   claim @planner.is_settled()
   claim every pub method { identical(@ladder, old @ladder) }
+  claim every pub method except [declare_group] {
+    every name: Text { @first_exclusive(name) == (old self).first_exclusive(name) }
+  }
   // Each stage's height is its place on the ladder, counted from 1.
   claim @ladder.size == @planner.positions.top
   claim every index, stage in @ladder { @heights.get(stage) == index + 1 }
@@ -96,6 +100,10 @@ pub fn Tree.new(ladder: [Stage]) -> Tree<Id, Stage> fails Refusal {
     result.ladder == ladder and every id: Id { not result.has(id) }
   }
 
+  claim if succeeds {
+    every name: Text { result.first_exclusive(name) == ladder.last() }
+  }
+
   if ladder.is_empty() { fail :empty_ladder }
   var heights = Map<Stage, Height>()
   for index, stage in ladder {
@@ -110,9 +118,26 @@ pub fn Tree.new(ladder: [Stage]) -> Tree<Id, Stage> fails Refusal {
   Tree { ladder, heights, names: Names<Id>.new(), planner: Planner.new(ladder.size) }
 }
 
+// Makes a stage and all above it exclusive for the group of this name, under every parent and among
+// roots. A group that isn't declared is exclusive from the top. This replaces any earlier
+// declaration, and is refused while any component is in the group, even one that's being detached.
+pub fn Tree.declare_group(edit self, name: Text, from: Stage) fails Refusal {
+  claim succeeds == (@ladder.has(from) and every id: Id { (old self).group(id) != name })
+  claim if fails { identical(self, old self) }
+  claim if succeeds { @first_exclusive(name) == from }
+  claim every other: Text {
+    other == name or @first_exclusive(other) == (old self).first_exclusive(other)
+  }
+
+  claim every id: Id { @facts(id) == (old self).facts(id) }
+
+  group = Group { name, first_exclusive: @height_of(:at(from)) }
+  if not @planner.declare(group) { fail :group_in_use }
+}
+
 // Adds a component, which stays off until you set its desired level. With no parent it's a root,
 // and a tree can have any number of those. Siblings that name the same group are exclusive: only
-// one of them at a time reaches the top stage. Roots count as siblings.
+// one of them at a time is in the group's exclusive stages. Roots count as siblings.
 pub fn Tree.attach(edit self, id: Id, parent: Id? = none, group: Text? = none) fails Refusal {
   claim succeeds == (not (old self).has(id) and (old self).can_hold(parent))
   claim if fails { identical(self, old self) }
@@ -131,8 +156,8 @@ pub fn Tree.attach(edit self, id: Id, parent: Id? = none, group: Text? = none) f
 // Sets the level that a component heads for, as far as its parent allows. A step that's running
 // isn't interrupted: the component turns round once that has been reported.
 //
-// Among exclusive siblings, the top goes to the last to ask for it, so asking again takes it back.
-// One that's capped below the top, or has a failed entry, is passed over.
+// A group's exclusive stages go to the last sibling to ask for any of them, so asking again takes
+// them back. One that a cap or a failed entry keeps below them all is passed over.
 pub fn Tree.set_desired(edit self, id: Id, level: Level<Stage>) fails Refusal {
   claim succeeds == ((old self).is_staying(id) and (old self).is_on_ladder(level))
   claim if fails { identical(self, old self) }
@@ -180,7 +205,7 @@ pub fn Tree.remove_cap(edit self, id: Id) fails Refusal {
 //
 // The move happens as soon as there's room, which may be at once. Until then the component stays
 // with its old parent, and heads no higher than both parents allow. If it's exclusive and isn't in
-// the top stage, it leaves the top to its old siblings, and stops a stage short until it has moved.
+// an exclusive stage, it leaves those to its old siblings, and stops below them until it has moved.
 // A second move replaces the first.
 pub fn Tree.move(edit self, id: Id, parent: Id?) fails Refusal {
   claim if succeeds { (old self).is_staying(id) and (old self).can_hold(parent) }
@@ -375,13 +400,15 @@ pub fn Tree.status(self, id: Id) -> Status<Id, Stage> fails Refusal {
   }
 }
 
-// Returns the child of a parent, or with none the root, that's in a group's top stage, counting one
-// that's entering or leaving it. One that's waiting to move is still its old parent's child.
+// Returns the child of a parent, or with none the root, that's in any of a group's exclusive
+// stages, counting one that's entering or leaving. One that's waiting to move is still its old
+// parent's child.
 pub fn Tree.holder(self, parent: Id?, group: Text) -> Id? fails Refusal {
   claim succeeds == if parent is some(id) { @has(id) }
 
   above = parent.map(id => @names.serials.get(id) else fail Refusal.unknown_parent)
-  @names.id_of(try @planner.positions.holder((above, group)))
+  seat = Seat { parent: above, group: @planner.positions.group_named(group) }
+  @names.id_of(try @planner.positions.holder(seat))
 }
 
 // Every tree numbers its components and steps alike, so the numbers alone would let in a step from
@@ -444,6 +471,15 @@ spec fn Tree.facts(self, id: Id) -> Facts? { @planner.facts(try @names.serials.g
 
 // The group that a component was attached with.
 pub spec fn Tree.group(self, id: Id) -> Text? { @facts(id)?.group }
+
+// The lowest of a group's exclusive stages.
+pub spec fn Tree.first_exclusive(self, name: Text) -> Stage? {
+  if @planner.positions.declared.get(name) is some(group) {
+    @ladder.get(group.first_exclusive - 1)
+  } else {
+    @ladder.last()
+  }
+}
 
 // Whether this step is running. It enters the stage just above its component, or exits the one that
 // the component is at.

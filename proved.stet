@@ -5,8 +5,8 @@
 // doesn't use claims to prove the guards of generic code.
 must only panic explicitly
 
-import ./lifecycle { Level, Refusal, Step, Tree }
-import ./src/positions { Direction, Height, Outcome, Positions, Serial, Top }
+import ./lifecycle { Level, Refusal, Status, Step, Tree }
+import ./src/positions { Direction, Group, Height, Outcome, Positions, Serial, Top }
 
 // The first three are SPEC.md's rules, in terms of what a user can read. Stages are Ints, so that
 // they cover ladders of any length and order.
@@ -39,8 +39,29 @@ pub fn share_the_top(tree: Scene, a: Text, b: Text) -> Bool {
     and (second.level == :at(top) or second.running?.stage == top)
 }
 
+// Nor are they in any of their group's exclusive stages together, whether the same or different.
+pub fn are_both_in(tree: Scene, a: Text, b: Text, stage: Int) -> Bool {
+  claim succeeds == (tree.has(a) and tree.has(b))
+  claim if succeeds and a != b and tree.group(a) is some(name) and tree.group(b) == name {
+    if tree.first_exclusive(name) == stage { not result }
+  }
+
+  first = tree.status(a)
+  second = tree.status(b)
+  first.parent == second.parent
+    and has_reached(tree, first, stage)
+    and has_reached(tree, second, stage)
+}
+
+// Whether a component is in a stage or in any above it, even partly.
+fn has_reached(tree: Scene, status: Status<Text, Int>, stage: Int) -> Bool {
+  has_entered(tree, status.level, stage)
+    or (status.running is some(step) and has_entered(tree, :at(step.stage), stage))
+}
+
 // Everything that can change a tree. A report may be of any step at all, from this tree or another.
 pub type Request =
+  | declare_group(Text, Int)
   | attach(Text, Text?, Text?)
   | set_desired(Text, Level<Int>)
   | set_cap(Text, Level<Int>)
@@ -78,6 +99,7 @@ pub fn reported_crossings(
 
 fn send(edit tree: Scene, request: Request) fails Refusal {
   match request {
+    :declare_group(name, from) => tree.declare_group(name, from)
     :attach(id, parent, group) => tree.attach(id, parent, group)
     :set_desired(id, level) => tree.set_desired(id, level)
     :set_cap(id, level) => tree.set_cap(id, level)
@@ -103,6 +125,7 @@ fn has_entered(tree: Scene, level: Level<Int>, stage: Int) -> Bool {
 
 // Everything that can change a position.
 pub type Call =
+  | declare(Group)
   | add(Serial, Serial?, Text?)
   | remove(Serial)
   | begin(Serial, Direction)
@@ -136,6 +159,7 @@ pub fn crossings(top: Top, calls: [Call], watched: Serial, stage: Height) -> Lis
 // Skips a call that doesn't meet its `require`.
 fn make(edit positions: Positions, call: Call) {
   match call {
+    :declare(group) if group.first_exclusive <= positions.top => _ = positions.declare(group)
     :add(serial, parent, group) if not positions.all.has(serial) and is_known(positions, parent) =>
       positions.add(serial, parent, group)
     :remove(serial) if positions.all.has(serial) => _ = positions.remove(serial)
@@ -189,6 +213,19 @@ test "a step that's reported twice crosses its stage once" {
   ]
 
   expect reported_crossings([30, 10], requests, "a", 30) == [:enter]
+}
+
+test "siblings of a group can share a stage that isn't exclusive" {
+  var tree = Scene.new([5, 3, 4])
+  tree.declare_group("pages", from: 3)
+  for id in ["a", "b"] {
+    tree.attach(id, group: "pages")
+    tree.set_desired(id, :at(4))
+  }
+
+  expect not are_both_in(tree, "a", "b", 5)
+  _ = tree.next_steps()
+  expect are_both_in(tree, "a", "b", 5)
 }
 
 test "siblings that aren't exclusive can share the top" {

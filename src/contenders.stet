@@ -1,12 +1,12 @@
-// For each set of exclusive siblings, those that need the top, in the order that they'll get it.
+// For each set of exclusive siblings, those that need their seat, in the order that they'll get it.
 import sorted { SortedMap }
 import ./positions { Seat, Serial }
 
 // Numbers the wishes, so a later wish has a higher rank, and no two components have the same.
 pub type Rank = Int
 
-// Whether a contender would like the top, and its rank. One that doesn't is on its way down, and
-// only needs the seat to move into, so it comes after all that do.
+// Whether a contender would like an exclusive stage, and its rank. One that wouldn't is on its way
+// down, and only needs the seat to move into, so it comes after all that do.
 pub type Bid = (Bool, Rank)
 
 pub type Contenders { by_seat: Map<Seat, SortedMap<Bid, Serial>> }

@@ -9,7 +9,7 @@ part planner_terms
 
 import ./contenders { Bid, Contenders, Rank }
 import ./layers { Layers }
-import ./positions { Direction, Height, Outcome, Position, Positions, Seat, Serial, Top }
+import ./positions { Direction, Group, Height, Outcome, Position, Positions, Seat, Serial, Top }
 
 // The number tells this step from any other attempt at the same rung.
 pub data Step { number: Int, serial: Serial, direction: Direction, height: Height }
@@ -128,6 +128,13 @@ pub fn Planner.position(self, serial: Serial) -> read Position {
   proved require @plans.has(serial)
 
   @positions.all[serial]
+}
+
+// Replaces the group of that name if it has no members, and returns whether it did.
+pub fn Planner.declare(edit self, group: Group) -> Bool {
+  proved require group.first_exclusive <= @positions.top
+
+  @positions.declare(group)
 }
 
 pub fn Planner.attach(edit self, parent: Serial?, group: Text?) -> Serial {
@@ -423,7 +430,7 @@ pub fn Planner.finish(edit self, step: Step, outcome: Outcome) {
   @revise(serial, :failure(if outcome == :failed { step } else { none }))
 }
 
-// Changes a component's plan, which may bring it into the contest for the top or take it out.
+// Changes a component's plan, which may bring it into the contest for its seat or take it out.
 fn Planner.revise(edit self, serial: Serial, revision: Revision) {
   proved require @plans.has(serial) and @detaches_whole_subtrees()
   proved require every other, plan in @plans { other == serial or @is_at_rest(other, plan) }
@@ -472,15 +479,16 @@ fn Planner.withdraw_under(edit self, serial: Serial, parent: Serial?) {
   @mark_favorite(seat)
 }
 
-// A component contends if it would like the top, or hasn't left it yet. Under a parent that it's
-// moving away from, it only contends until it has left the top, and so can't enter it there.
+// A component contends if it would like an exclusive stage, or hasn't left them all yet. Under a
+// parent that it's moving away from, it only contends until it has left them, and so can't take the
+// seat there.
 fn Planner.contend(edit self, serial: Serial) {
   proved require @plans.has(serial)
   claim @has_same_components(old self)
 
-  is_in_top = @positions.all[serial].highest() == @positions.top
-  if not is_in_top and @plans[serial].own_limit() < @positions.top { return }
-  parents = if is_in_top { @parents_of(serial) } else { [@destination_of(serial)] }
+  is_holder = @positions.all[serial].is_holder()
+  if not is_holder and not @wants_seat(serial) { return }
+  parents = if is_holder { @parents_of(serial) } else { [@destination_of(serial)] }
   for parent in parents {
     seat = @seat_under(serial, parent) else return
     @mark_favorite(seat)
@@ -491,13 +499,19 @@ fn Planner.contend(edit self, serial: Serial) {
 fn Planner.bid_of(self, serial: Serial) -> Bid {
   proved require @plans.has(serial)
 
-  plan = @plans[serial]
-  (plan.own_limit() == @positions.top, plan.rank)
+  (@wants_seat(serial), @plans[serial].rank)
 }
 
-// A moving component is bound by both parents, and needs the seat under both to head for the top.
-// If it ignored the old one, it could hold the top there while it waits for a new parent that's
-// waiting for the same seat.
+fn Planner.wants_seat(self, serial: Serial) -> Bool {
+  proved require @plans.has(serial)
+
+  @positions.all[serial].group is some(group)
+    and @plans[serial].own_limit() >= group.first_exclusive
+}
+
+// A moving component is bound by both parents, and needs the seat under both to head for an
+// exclusive stage. If it ignored the old one, it could hold the seat there while it waits for a new
+// parent that's waiting for the same seat.
 fn Planner.parents_of(self, serial: Serial) -> List<Serial?> {
   proved require @plans.has(serial)
 
@@ -514,10 +528,10 @@ fn Planner.destination_of(self, serial: Serial) -> Serial? {
 fn Planner.seat_under(self, serial: Serial, parent: Serial?) -> Seat? {
   proved require @plans.has(serial)
 
-  (parent, try @positions.all[serial].group)
+  Seat { parent, group: try @positions.all[serial].group }
 }
 
-// Whether the top is left to this component by the exclusive siblings that it has under a parent.
+// Whether the seat is left to this component by the exclusive siblings that it has under a parent.
 fn Planner.is_favored_under(self, serial: Serial, parent: Serial?) -> Bool {
   proved require @plans.has(serial)
 
@@ -614,7 +628,9 @@ fn Planner.target_of(self, serial: Serial) -> Height {
   var target = @plans[serial].own_limit()
   for parent in @parents_of(serial) {
     if parent is some(above) { target = min(target, @plans[above].target) }
-    if not @is_favored_under(serial, parent) { target = min(target, @positions.top - 1) }
+    if @seat_under(serial, parent) is some(seat) and @contenders.favorite(seat) != serial {
+      target = min(target, seat.group.first_exclusive - 1)
+    }
   }
 
   target
@@ -635,7 +651,7 @@ fn Planner.try_move(edit self, serial: Serial) {
   position = @positions.all[serial]
 
   // Even a seat that's free is kept for its favorite.
-  if position.highest() == @positions.top and not @is_favored_under(serial, move.to) { return }
+  if position.is_holder() and not @is_favored_under(serial, move.to) { return }
   if not @positions.reparent(serial, move.to) { return }
 
   @plans[serial].move = none

@@ -22,7 +22,7 @@ pub spec fn Planner.facts(self, serial: Serial) -> Facts? {
   position = try @positions.all.get(serial)
   Facts {
     destination: if plan.move is some(move) { move.to } else { position.parent },
-    group: position.group,
+    group: position.group?.name,
     desired: plan.desired,
     cap: plan.cap,
     is_detaching: plan.is_detaching,

@@ -17,8 +17,11 @@ pub type Top = Height where it > 0
 pub type Direction = enter | exit
 pub type Outcome = completed | failed
 
+// The siblings of a group share the stages from its first exclusive one up, one at a time.
+pub data Group { name: Text, first_exclusive: Height } where first_exclusive > 0
+
 // A step that's running isn't counted in the height until it completes.
-pub data Position { parent: Serial?, group: Text?, height: Height = 0, running: Direction? = none }
+pub data Position { parent: Serial?, group: Group?, height: Height = 0, running: Direction? = none }
 
 // The stages that a component is sure to be in, however its running step ends.
 pub fn Position.lowest(self) -> Int {
@@ -35,14 +38,30 @@ type Rung = (Serial?, Int)
 
 fn Position.rung(self) -> Rung { (@parent, @highest()) }
 
-// The top stage, as one set of exclusive siblings shares it: their parent, and their group's name.
-pub type Seat = (Serial?, Text)
+// A group's exclusive stages, as its members under one parent share them.
+pub data Seat { parent: Serial?, group: Group }
 
-fn Position.held_seat(self, top: Height) -> Seat? {
-  if @highest() == top { (@parent, try @group) } else { none }
+// Whether it's in any of its group's exclusive stages, even partly.
+pub fn Position.is_holder(self) -> Bool {
+  @group is some(group) and @highest() >= group.first_exclusive
 }
 
-pub type Positions { pub readonly top: Top, pub readonly all: Map<Serial, Position>, index: Index }
+fn Position.held_seat(self) -> Seat? {
+  if @is_holder() { Seat { parent: @parent, group: try @group } } else { none }
+}
+
+pub type Positions {
+  pub readonly top: Top,
+  pub readonly all: Map<Serial, Position>,
+  pub readonly declared: Map<Text, Group>,
+  member_counts: Map<Text, Int>,
+  index: Index,
+}
+  // Each component has a copy of its group, which is never out of date.
+  claim every name, group in @declared { group.name == name and group.first_exclusive <= @top }
+  claim every _, position in @all {
+    if position.group is some(group) { group == @group_named(group.name) }
+  }
   // Nobody is, or is stepping, off either end of the ladder.
   claim every _, position in @all { 0 <= position.lowest() and position.highest() <= @top }
   // A child is never above its parent, however their running steps end.
@@ -51,9 +70,9 @@ pub type Positions { pub readonly top: Top, pub readonly all: Map<Serial, Positi
       @all.get(serial) is some(parent) and child.highest() <= parent.lowest()
     }
   }
-  // No two exclusive siblings are at the top together, even partly.
+  // No two exclusive siblings are in their exclusive stages together, even partly.
   claim every serial, position in @all {
-    every other, sibling in @all { other == serial or not clash(position, sibling, @top) }
+    every other, sibling in @all { other == serial or not clash(position, sibling) }
   }
   // The same two rules for completed steps, without the helpers that the code uses too.
   claim every _, child in @all {
@@ -63,40 +82,68 @@ pub type Positions { pub readonly top: Top, pub readonly all: Map<Serial, Positi
   }
   claim every serial, a in @all {
     every other, b in @all {
-      if other != serial and a.parent == b.parent and a.group is not none and a.group == b.group {
-        a.height < @top or b.height < @top
+      if other != serial
+          and a.parent == b.parent
+          and a.group is some(group)
+          and b.is_in(group.name) {
+        a.height < group.first_exclusive or b.height < group.first_exclusive
       }
     }
   }
   // The index is never out of date.
   claim every serial, position in @all {
-    if position.held_seat(@top) is some(seat) { @index.holders.get(seat) == serial }
+    if position.held_seat() is some(seat) { @index.holders.get(seat) == serial }
   }
   claim every seat, serial in @index.holders {
-    @all.get(serial) is some(position) and position.held_seat(@top) == seat
+    @all.get(serial) is some(position) and position.held_seat() == seat
   }
   claim every rung: Rung {
     (@index.children_on.get(rung) else 0) == @all.values().count(child => child.rung() == rung)
+  }
+  claim every name: Text {
+    (@member_counts.get(name) else 0) == @all.values().count(member => member.is_in(name))
   }
 
 // Lets a component see that its children or its siblings have stepped down without visiting them.
 type Index { children_on: Map<Rung, Int> = Map(), holders: Map<Seat, Serial> = Map() }
 
 pub fn Positions.new(top: Top) -> Positions {
-  claim result.top == top and result.all.is_empty()
+  claim result.top == top and result.all.is_empty() and result.declared.is_empty()
 
-  Positions { top, all: Map(), index: Index {} }
+  Positions { top, all: Map(), declared: Map(), member_counts: Map(), index: Index {} }
+}
+
+// A group that hasn't been declared is exclusive from the top.
+pub fn Positions.group_named(self, name: Text) -> Group {
+  @declared.get(name) else Group { name, first_exclusive: @top }
+}
+
+// Replaces the group of that name if it has no members, and returns whether it did.
+pub fn Positions.declare(edit self, group: Group) -> Bool {
+  require group.first_exclusive <= @top
+  claim result == every _, position in @all { not position.is_in(group.name) }
+  claim if result { @declared.get(group.name) == group } else { identical(self, old self) }
+  claim every other: Text {
+    other == group.name or @declared.get(other) == (old @declared).get(other)
+  }
+
+  claim @top == old @top and identical(@all, old @all)
+
+  if (@member_counts.get(group.name) else 0) > 0 { return false }
+  @declared[group.name] = group
+  true
 }
 
 // Adds a component, off the ladder.
-pub fn Positions.add(edit self, serial: Serial, parent: Serial?, group: Text?) {
+pub fn Positions.add(edit self, serial: Serial, parent: Serial?, group_name: Text?) {
   require not @all.has(serial)
   require if parent is some(known) { @all.has(known) }
-  claim @all.get(serial) == Position { parent, group }
+  claim @all.get(serial) == Position { parent, group: group_name.map(name => @group_named(name)) }
   claim @changed_only(serial, old self)
 
-  position = Position { parent, group }
-  @index.add(serial, position, @top)
+  position = Position { parent, group: group_name.map(name => @group_named(name)) }
+  if group_name is some(name) { @member_counts.increment(name) }
+  @index.add(serial, position)
   @all[serial] = position
 }
 
@@ -111,7 +158,8 @@ pub fn Positions.remove(edit self, serial: Serial) -> Bool {
 
   position = @all[serial]
   if position.highest() > 0 or @has_child_at(serial, 0) { return false }
-  @index.remove(position, @top)
+  if position.group is some(group) { decrement(edit @member_counts, group.name) }
+  @index.remove(position)
   @all.swap_remove(serial)
   true
 }
@@ -181,7 +229,7 @@ fn Positions.has_room(self, serial: Serial, position: Position) -> Bool {
 
   ceiling = if position.parent is some(parent) { @all[parent].lowest() } else { @top }
   if position.highest() > ceiling { return false }
-  seat = position.held_seat(@top) else return true
+  seat = position.held_seat() else return true
   holder = @holder(seat) else return true
   holder == serial
 }
@@ -193,34 +241,45 @@ fn Positions.has_child_at(self, serial: Serial, height: Height) -> Bool {
 // Every change to a component goes through here, which keeps the index up to date.
 fn Positions.put(edit self, serial: Serial, position: Position) {
   proved require @all.has(serial) and @fits(serial, position)
+  proved require position.group == @all[serial].group
   claim @all.get(serial) == position and @changed_only(serial, old self)
 
-  @index.remove(@all[serial], @top)
-  @index.add(serial, position, @top)
+  @index.remove(@all[serial])
+  @index.add(serial, position)
   @all[serial] = position
 }
 
-fn Index.add(edit self, serial: Serial, position: Position, top: Top) {
+fn Index.add(edit self, serial: Serial, position: Position) {
   @children_on.increment(position.rung())
-  if position.held_seat(top) is some(seat) { @holders[seat] = serial }
+  if position.held_seat() is some(seat) { @holders[seat] = serial }
 }
 
-fn Index.remove(edit self, position: Position, top: Top) {
+fn Index.remove(edit self, position: Position) {
   proved require @children_on.has(position.rung())
 
-  rung = position.rung()
-  if @children_on[rung] > 1 { @children_on[rung] -= 1 } else { @children_on.swap_remove(rung) }
-  if position.held_seat(top) is some(seat) { @holders.swap_remove(seat) }
+  decrement(edit @children_on, position.rung())
+  if position.held_seat() is some(seat) { @holders.swap_remove(seat) }
+}
+
+// Drops a count that reaches 0, so that nothing is kept of what's gone.
+fn decrement<K: Key>(edit counts: Map<K, Int>, key: K) {
+  proved require counts.has(key)
+
+  if counts[key] > 1 { counts[key] -= 1 } else { counts.swap_remove(key) }
 }
 
 // The claims above are written in terms of these definitions, which don't use the index.
 
-pub spec fn clash(a: Position, b: Position, top: Top) -> Bool {
+pub spec fn Position.is_in(self, name: Text) -> Bool {
+  @group is some(group) and group.name == name
+}
+
+pub spec fn clash(a: Position, b: Position) -> Bool {
   a.parent == b.parent
-    and a.group is not none
-    and a.group == b.group
-    and a.highest() == top
-    and b.highest() == top
+    and a.group is some(group)
+    and b.is_in(group.name)
+    and a.highest() >= group.first_exclusive
+    and b.highest() >= group.first_exclusive
 }
 
 // Whether the rules would still hold if the component took this position.
@@ -230,7 +289,7 @@ pub spec fn Positions.fits(self, serial: Serial, position: Position) -> Bool {
     and (if position.parent is some(above) {
       above != serial and @all.get(above) is some(parent) and position.highest() <= parent.lowest()
     })
-    and (every other, sibling in @all { other == serial or not clash(position, sibling, @top) })
+    and (every other, sibling in @all { other == serial or not clash(position, sibling) })
     and every _, child in @all {
       if child.parent == serial { child.highest() <= position.lowest() }
     }
@@ -244,5 +303,6 @@ pub spec fn Positions.is_safe_to_begin(self, serial: Serial, direction: Directio
 
 pub spec fn Positions.changed_only(self, serial: Serial, before: Positions) -> Bool {
   @top == before.top
+    and identical(@declared, before.declared)
     and every other: Serial { other == serial or @all.get(other) == before.all.get(other) }
 }

@@ -21,9 +21,17 @@ pub data Component {
 
 pub data Model {
   top: Int,
+  // The first exclusive stage of each group that has been declared.
+  declared: Map<Text, Int> = Map(),
   components: Map<Id, Component> = Map(),
   // Whose desired level was set, in order.
   wishers: List<Id> = [],
+}
+
+pub fn Model.declare_group(edit self, name: Text, from: Int) fails Refusal {
+  if from > @top { fail :unknown_stage }
+  if @components.any((_, component) => component.group == name) { fail :group_in_use }
+  @declared[name] = from
 }
 
 pub fn Model.attach(edit self, id: Id, parent: Id?, group: Text?) fails Refusal {
@@ -102,8 +110,21 @@ pub fn Model.retry(edit self, id: Id) fails Refusal {
 pub fn Model.holder(self, parent: Id?, group: Text) -> Id? {
   @components.keys().first_where(id => {
     component = @components[id]
-    component.parent == parent and component.group == group and component.touches(@top)
+    component.parent == parent and component.group == group and @is_holder(id)
   })
+}
+
+// The first exclusive stage of a component's group, or the top if it has none.
+pub fn Model.first_exclusive(self, id: Id) -> Int {
+  @declared.get(@components[id].group else return @top) else @top
+}
+
+fn Model.is_holder(self, id: Id) -> Bool {
+  @components[id].group is not none and @components[id].touches(@first_exclusive(id))
+}
+
+fn Model.wants_exclusive(self, id: Id) -> Bool {
+  @components[id].would_reach() >= @first_exclusive(id)
 }
 
 fn Model.check_component(self, id: Id) fails Refusal {
@@ -144,14 +165,15 @@ fn Model.can_move(self, id: Id) -> Bool {
     if component.touches(stage) and not @has_room(id, component.destination, stage) { return false }
   }
 
-  if component.group is none or not component.touches(@top) { return true }
-  if component.would_reach() == @top { return not @is_outbid(id, component.destination) }
+  if not @is_holder(id) { return true }
+  if @wants_exclusive(id) { return not @is_outbid(id, component.destination) }
 
-  // One that's on its way down gives way to any that wants the top, or is in it and wished later.
+  // One that's on its way down gives way to any that wants an exclusive stage, or is in one and
+  // wished later.
   not @components.any(
-    (other, rival) => @share_group(id, other)
+    (other, _) => @share_group(id, other)
       and @competes_under(other, component.destination)
-      and (rival.would_reach() == @top or (rival.touches(@top) and @wished_later(other, id)))
+      and (@wants_exclusive(other) or (@is_holder(other) and @wished_later(other, id)))
   )
 }
 
@@ -173,19 +195,17 @@ fn Model.share_group(self, id: Id, other: Id) -> Bool {
   id != other and a.group is not none and a.group == b.group
 }
 
-// One that's waiting to move competes under its old parent only while it's in the top stage.
+// One that's waiting to move competes under its old parent only while it's the holder.
 fn Model.competes_under(self, id: Id, parent: Id?) -> Bool {
   component = @components[id]
-  parent == component.destination or (parent == component.parent and component.touches(@top))
+  parent == component.destination or (parent == component.parent and @is_holder(id))
 }
 
-// Whether an exclusive sibling that could reach the top has asked for it since this one did.
+// Whether an exclusive sibling that could reach an exclusive stage has asked since this one did.
 fn Model.is_outbid(self, id: Id, parent: Id?) -> Bool {
   asked = @wishers.find(id) else return false
   @wishers[asked..].any(
-    other => @share_group(id, other)
-      and @competes_under(other, parent)
-      and @components[other].would_reach() == @top
+    other => @share_group(id, other) and @competes_under(other, parent) and @wants_exclusive(other)
   )
 }
 
@@ -194,7 +214,7 @@ pub fn Model.target(self, id: Id) -> Int {
   var target = component.would_reach()
   for parent in component.parents() {
     has_stood_aside = component.group is not none and not @competes_under(id, parent)
-    if has_stood_aside or @is_outbid(id, parent) { target = min(target, @top - 1) }
+    if has_stood_aside or @is_outbid(id, parent) { target = min(target, @first_exclusive(id) - 1) }
     if parent is some(above) { target = min(target, @target(above)) }
   }
 
@@ -216,10 +236,10 @@ fn Model.next_action(self, id: Id) -> Action? {
 }
 
 fn Model.has_room(self, id: Id, parent: Id?, stage: Int) -> Bool {
-  is_top_taken = @components.any(
-    (other, rival) => @share_group(id, other) and rival.parent == parent and rival.touches(@top)
+  has_other_holder = @components.any(
+    (other, rival) => @share_group(id, other) and rival.parent == parent and @is_holder(other)
   )
-  @supports(parent, stage) and not (stage == @top and is_top_taken)
+  @supports(parent, stage) and not (stage >= @first_exclusive(id) and has_other_holder)
 }
 
 // Whether the parent is in a stage, and hasn't begun to leave it.

@@ -13,6 +13,7 @@ type Group = tabs | dialogs
 
 // A call that reports a step picks it by a number.
 type Call =
+  | declare_group(Group, Top)
   | attach(Id, Id?, Group?)
   | set_desired(Id, Height)
   | set_cap(Id, Height)
@@ -48,6 +49,13 @@ fn Trial.new(top: Top, edit rng: random.Rng) -> Trial {
 fn Trial.make(edit self, call: Call) {
   var gone = List<Id>()
   match call {
+    :declare_group(group, height) => {
+      from = @stages[height - 1]
+      @both(
+        (edit tree) => tree.declare_group(group.name, from),
+        (edit model) => model.declare_group(group.name, height),
+      )
+    }
     :attach(id, parent, group) => {
       name: Text? = group?.name
       @both(
@@ -164,10 +172,10 @@ fn Trial.check_rules(self) {
     if @model.components[id].parent is some(parent) { expect firm.has((parent, stage)) }
   }
 
-  // Nor may two exclusive siblings be in the top stage together.
+  // Nor may two exclusive siblings be in their group's exclusive stages together.
   var seats = Set<(Id?, Text)>()
   for id, component in @model.components {
-    if component.group is some(group) and touched.has((id, @stages[@model.top - 1])) {
+    if component.group is some(group) and @is_in_exclusive(id, touched) {
       expect not seats.has((component.parent, group))
       seats.add((component.parent, group))
     }
@@ -179,43 +187,56 @@ fn Trial.check_rules(self) {
   }
 }
 
-// Whether a component isn't heading for the top, though it wants it and its parents are.
-fn Trial.is_held_short(self, id: Id) -> Bool {
-  component = @model.components[id]
-  top = @level_at(@model.top)
-  @wants_top(id)
-    and @tree.status(id).target != top
-    and [component.parent, component.destination]
-      .filter_map(parent => parent)
-      .all(parent => @tree.status(parent).target == top)
+fn Trial.is_in_exclusive(self, id: Id, touched: Set<(Id, Stage)>) -> Bool {
+  @stages[@model.first_exclusive(id) - 1..].any(stage => touched.has((id, stage)))
 }
 
-// Nobody goes without the top for a sibling that won't use it. So a rival that wants it has to be
-// in it already, or to be there once every move has happened. The only other reason is that the
-// component is itself on its way to another parent, and hasn't got the top where it is.
+// Whether a component is heading lower than its own wishes and its parents allow.
+fn Trial.is_held_short(self, id: Id) -> Bool {
+  component = @model.components[id]
+  target = @target_height(id)
+  target < @own_limit(id)
+    and [component.parent, component.destination]
+      .filter_map(parent => parent)
+      .all(parent => target < @target_height(parent))
+}
+
+fn Trial.target_height(self, id: Id) -> Int {
+  if @tree.status(id).target is :at(stage) { @height_of(stage) } else { 0 }
+}
+
+// Nobody goes without a stage that isn't exclusive, or for a sibling that won't use one that is. So
+// a rival that wants one has to be in one already, or to be there once every move has happened. The
+// only other reason is that the component is itself on its way to another parent, and isn't the
+// holder where it is.
 fn Trial.has_reason_to_stop_short(self, id: Id, touched: Set<(Id, Stage)>) -> Bool {
   held = @model.components[id]
-  top = @stages[@model.top - 1]
-  if held.group is none { return false }
-  if held.destination != held.parent and not touched.has((id, top)) { return true }
+  if held.group is none or @target_height(id) != @model.first_exclusive(id) - 1 { return false }
+  if held.destination != held.parent and not @is_in_exclusive(id, touched) { return true }
 
   parents = [held.parent, held.destination]
   @model.components.any((other, rival) => {
-    will_use_top =
-      parents.has(rival.destination) or (parents.has(rival.parent) and touched.has((other, top)))
-    other != id and rival.group == held.group and @wants_top(other) and will_use_top
+    will_use_seat = parents.has(rival.destination)
+      or (parents.has(rival.parent) and @is_in_exclusive(other, touched))
+    other != id and rival.group == held.group and @wants_exclusive(other) and will_use_seat
   })
 }
 
-fn Trial.wants_top(self, id: Id) -> Bool {
+fn Trial.wants_exclusive(self, id: Id) -> Bool { @own_limit(id) >= @model.first_exclusive(id) }
+
+// How high a component's wish, its cap and any failed entry let it go.
+fn Trial.own_limit(self, id: Id) -> Int {
   component = @model.components[id]
-  component.desired == @model.top
-    and (component.cap else @model.top) == @model.top
-    and component.failed?.direction != :enter
+  wished = min(component.desired, component.cap else @model.top)
+  if component.failed is some(action) and action.direction == :enter {
+    min(wished, action.stage - 1)
+  } else {
+    wished
+  }
 }
 
-// A move may only wait for a stage that the new parent lacks, or for a top that an exclusive
-// sibling there has, or wants and isn't moving away from. This reads the caller's wishes from the
+// A move may only wait for a stage that the new parent lacks, or for exclusive stages that a
+// sibling there is in, or wants and isn't moving away from. This reads the caller's wishes from the
 // model, and none of its decisions.
 fn Trial.is_move_blocked(self, id: Id, firm: Set<(Id, Stage)>, touched: Set<(Id, Stage)>) -> Bool {
   mover = @model.components[id]
@@ -224,12 +245,11 @@ fn Trial.is_move_blocked(self, id: Id, firm: Set<(Id, Stage)>, touched: Set<(Id,
     return true
   }
 
-  top = @stages[@model.top - 1]
-  if mover.group is none or not touched.has((id, top)) { return false }
+  if mover.group is none or not @is_in_exclusive(id, touched) { return false }
   @model.components.any((other, rival) => {
-    has_top = rival.parent == mover.destination and touched.has((other, top))
-    wants_top = rival.destination == mover.destination and @wants_top(other)
-    other != id and rival.group == mover.group and (has_top or wants_top)
+    has_seat = rival.parent == mover.destination and @is_in_exclusive(other, touched)
+    wants_seat = rival.destination == mover.destination and @wants_exclusive(other)
+    other != id and rival.group == mover.group and (has_seat or wants_seat)
   })
 }
 
@@ -309,15 +329,36 @@ test "a long, busy run agrees with the model and keeps the rules" (seed: u64) {
   }
 }
 
+// Each round declares the groups again, which is refused unless they've emptied.
+test "a long, busy run with declared groups agrees with the model and keeps the rules" (seed: u64) {
+  top = Top(each(1..=stage_count))
+  var rng = random.new(seed), trial = Trial(top, edit rng)
+  for _ in 0..4 {
+    for group in Group.all { trial.make(:declare_group(group, Top(1 + rng.below(top)))) }
+    for _ in 0..100 { trial.make(random_call(edit rng, top)) }
+    trial.drain()
+  }
+}
+
 // Moves and exclusive groups seldom meet in the runs above. Here the first components are windows,
 // and four more are tabs that keep moving between them and asking for the top. With three windows,
 // two tabs that are both at the top can be waiting for the same place. With three stages, a tab can
 // leave the top and still have to wait.
 test "tabs that move between windows agree with the model and keep the rules" (seed: u64) {
-  top = Top(each(1..=3))
-  windows = each(2..=3)
-  count = windows + 4
+  var rng = random.new(seed), trial = Trial(Top(each(1..=3)), edit rng)
+  move_tabs_around(edit trial, edit rng, each(2..=3))
+}
+
+test "tabs of a declared group that move between windows do too" (seed: u64) {
+  top = Top(each(2..=4))
   var rng = random.new(seed), trial = Trial(top, edit rng)
+  trial.make(:declare_group(:tabs, Top(1 + rng.below(top))))
+  move_tabs_around(edit trial, edit rng, each(2..=3))
+}
+
+fn move_tabs_around(edit trial: Trial, edit rng: random.Rng, windows: Int) {
+  top = Top(trial.model.top)
+  count = windows + 4
   for id in 0..count {
     trial.make(
       if id < windows { :attach(id, none, none) } else { :attach(id, id % windows, :tabs) }

@@ -36,6 +36,22 @@ pub fn active_window() -> Screens {
   tree
 }
 
+// An active window with three children in the group of pages, which the caller may have declared.
+// The inbox is active, and the others are off.
+pub fn open_pages(edit tree: Screens) {
+  tree.attach("window")
+  for id in ["inbox", "search", "help"] { tree.attach(id, parent: "window", group: "pages") }
+  for id in ["window", "inbox"] { tree.set_desired(id, :at(:active)) }
+  _ = run(edit tree)
+}
+
+pub fn paged_window(from: Stage) -> Screens {
+  var tree = Screens.new(Stage.all)
+  tree.declare_group("pages", from)
+  open_pages(edit tree)
+  tree
+}
+
 // An active window with three exclusive tabs. The inbox is active, and the others are visible.
 pub fn tabbed_window() -> Screens {
   var tree = Screens.new(Stage.all)
