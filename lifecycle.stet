@@ -121,7 +121,10 @@ pub fn Tree.new(ladder: [Stage]) -> Tree<Id, Stage> fails Refusal {
 // Makes a stage and all above it exclusive for the group of this name, under every parent and among
 // roots. A group that isn't declared is exclusive from the top. This replaces any earlier
 // declaration, and is refused while any component is in the group, even one that's being detached.
-pub fn Tree.declare_group(edit self, name: Text, from: Stage) fails Refusal {
+//
+// In a group that waits, the sibling that's in those stages carries on until the one that's to
+// replace it has finished entering the stage below them.
+pub fn Tree.declare_group(edit self, name: Text, from: Stage, waits: Bool = false) fails Refusal {
   claim succeeds == (@ladder.has(from) and every id: Id { (old self).group(id) != name })
   claim if fails { identical(self, old self) }
   claim if succeeds { @first_exclusive(name) == from }
@@ -131,7 +134,7 @@ pub fn Tree.declare_group(edit self, name: Text, from: Stage) fails Refusal {
 
   claim every id: Id { @facts(id) == (old self).facts(id) }
 
-  group = Group { name, first_exclusive: @height_of(:at(from)) }
+  group = Group { name, first_exclusive: @height_of(:at(from)), waits }
   if not @planner.declare(group) { fail :group_in_use }
 }
 

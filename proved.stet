@@ -61,7 +61,7 @@ fn has_reached(tree: Scene, status: Status<Text, Int>, stage: Int) -> Bool {
 
 // Everything that can change a tree. A report may be of any step at all, from this tree or another.
 pub type Request =
-  | declare_group(Text, Int)
+  | declare_group(Text, Int, Bool)
   | attach(Text, Text?, Text?)
   | set_desired(Text, Level<Int>)
   | set_cap(Text, Level<Int>)
@@ -99,7 +99,7 @@ pub fn reported_crossings(
 
 fn send(edit tree: Scene, request: Request) fails Refusal {
   match request {
-    :declare_group(name, from) => tree.declare_group(name, from)
+    :declare_group(name, from, waits) => tree.declare_group(name, from, waits)
     :attach(id, parent, group) => tree.attach(id, parent, group)
     :set_desired(id, level) => tree.set_desired(id, level)
     :set_cap(id, level) => tree.set_cap(id, level)

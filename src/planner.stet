@@ -476,7 +476,7 @@ fn Planner.withdraw_under(edit self, serial: Serial, parent: Serial?) {
 
   seat = @seat_under(serial, parent) else return
   @contenders.remove(seat, @bid_of(serial))
-  @mark_favorite(seat)
+  @mark_seat(seat)
 }
 
 // A component contends if it would like an exclusive stage, or hasn't left them all yet. Under a
@@ -491,7 +491,7 @@ fn Planner.contend(edit self, serial: Serial) {
   parents = if is_holder { @parents_of(serial) } else { [@destination_of(serial)] }
   for parent in parents {
     seat = @seat_under(serial, parent) else return
-    @mark_favorite(seat)
+    @mark_seat(seat)
     @contenders.add(seat, @bid_of(serial), serial)
   }
 }
@@ -529,14 +529,6 @@ fn Planner.seat_under(self, serial: Serial, parent: Serial?) -> Seat? {
   proved require @plans.has(serial)
 
   Seat { parent, group: try @positions.all[serial].group }
-}
-
-// Whether the seat is left to this component by the exclusive siblings that it has under a parent.
-fn Planner.is_favored_under(self, serial: Serial, parent: Serial?) -> Bool {
-  proved require @plans.has(serial)
-
-  seat = @seat_under(serial, parent) else return true
-  @contenders.favorite(seat) == serial
 }
 
 // Brings a component's plan up to date, and then every plan that depends on it.
@@ -614,11 +606,13 @@ fn Planner.mark_dependents(edit self, serial: Serial) {
   for dependent in @plans[serial].dependents { @stale.push_back(dependent) }
 }
 
-// Only a seat's favorite can be waiting for it, so no other sibling has to hear of a change.
-fn Planner.mark_favorite(edit self, seat: Seat) {
+// Only a seat's favorite can be waiting for it, and only its holder for the favorite, so no other
+// sibling has to hear of a change.
+fn Planner.mark_seat(edit self, seat: Seat) {
   claim @has_same_components(old self)
 
   if @contenders.favorite(seat) is some(favorite) { @stale.push_back(favorite) }
+  if seat.group.waits and @positions.holder(seat) is some(holder) { @stale.push_back(holder) }
 }
 
 fn Planner.target_of(self, serial: Serial) -> Height {
@@ -628,12 +622,26 @@ fn Planner.target_of(self, serial: Serial) -> Height {
   var target = @plans[serial].own_limit()
   for parent in @parents_of(serial) {
     if parent is some(above) { target = min(target, @plans[above].target) }
-    if @seat_under(serial, parent) is some(seat) and @contenders.favorite(seat) != serial {
+    if @seat_under(serial, parent) is some(seat) and not @may_use(serial, seat) {
       target = min(target, seat.group.first_exclusive - 1)
     }
   }
 
   target
+}
+
+// Whether a component may head for a seat's stages. The favorite may, and in a group that waits, so
+// may the holder until the favorite is firmly in the stage below them.
+//
+// Beginning to leave that stage marks nobody. While a seat has a holder, its favorite only does so
+// for their parent, which brings the holder down as well.
+fn Planner.may_use(self, serial: Serial, seat: Seat) -> Bool {
+  favorite = @contenders.favorite(seat) else return false
+  if favorite == serial { return true }
+  seat.group.waits
+    and @positions.holder(seat) == serial
+    and @positions.all.get(favorite) is some(next)
+    and next.lowest() < seat.group.first_exclusive - 1
 }
 
 // Carries out a component's move, if it has one and there's room under the new parent by now.
@@ -651,7 +659,12 @@ fn Planner.try_move(edit self, serial: Serial) {
   position = @positions.all[serial]
 
   // Even a seat that's free is kept for its favorite.
-  if position.is_holder() and not @is_favored_under(serial, move.to) { return }
+  if position.is_holder()
+      and @seat_under(serial, move.to) is some(seat)
+      and @contenders.favorite(seat) != serial {
+    return
+  }
+
   if not @positions.reparent(serial, move.to) { return }
 
   @plans[serial].move = none

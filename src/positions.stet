@@ -17,8 +17,10 @@ pub type Top = Height where it > 0
 pub type Direction = enter | exit
 pub type Outcome = completed | failed
 
-// The siblings of a group share the stages from its first exclusive one up, one at a time.
-pub data Group { name: Text, first_exclusive: Height } where first_exclusive > 0
+// The siblings of a group share the stages from its first exclusive one up, one at a time. In a
+// group that waits, the one that's in them only gives way once the next is ready.
+pub data Group { name: Text, first_exclusive: Height, waits: Bool = false }
+  where first_exclusive > 0
 
 // A step that's running isn't counted in the height until it completes.
 pub data Position { parent: Serial?, group: Group?, height: Height = 0, running: Direction? = none }
@@ -113,7 +115,7 @@ pub fn Positions.new(top: Top) -> Positions {
   Positions { top, all: Map(), declared: Map(), member_counts: Map(), index: Index {} }
 }
 
-// A group that hasn't been declared is exclusive from the top.
+// A group that hasn't been declared is exclusive from the top, and doesn't wait.
 pub fn Positions.group_named(self, name: Text) -> Group {
   @declared.get(name) else Group { name, first_exclusive: @top }
 }

@@ -19,19 +19,20 @@ pub data Component {
   is_detaching: Bool = false,
 }
 
+pub data Declaration { from: Int, waits: Bool }
+
 pub data Model {
   top: Int,
-  // The first exclusive stage of each group that has been declared.
-  declared: Map<Text, Int> = Map(),
+  declared: Map<Text, Declaration> = Map(),
   components: Map<Id, Component> = Map(),
   // Whose desired level was set, in order.
   wishers: List<Id> = [],
 }
 
-pub fn Model.declare_group(edit self, name: Text, from: Int) fails Refusal {
+pub fn Model.declare_group(edit self, name: Text, from: Int, waits: Bool) fails Refusal {
   if from > @top { fail :unknown_stage }
   if @components.any((_, component) => component.group == name) { fail :group_in_use }
-  @declared[name] = from
+  @declared[name] = Declaration { from, waits }
 }
 
 pub fn Model.attach(edit self, id: Id, parent: Id?, group: Text?) fails Refusal {
@@ -115,9 +116,11 @@ pub fn Model.holder(self, parent: Id?, group: Text) -> Id? {
 }
 
 // The first exclusive stage of a component's group, or the top if it has none.
-pub fn Model.first_exclusive(self, id: Id) -> Int {
-  @declared.get(@components[id].group else return @top) else @top
-}
+pub fn Model.first_exclusive(self, id: Id) -> Int { @declaration(id)?.from else @top }
+
+pub fn Model.waits(self, id: Id) -> Bool { @declaration(id)?.waits else false }
+
+fn Model.declaration(self, id: Id) -> Declaration? { @declared.get(try @components[id].group) }
 
 fn Model.is_holder(self, id: Id) -> Bool {
   @components[id].group is not none and @components[id].touches(@first_exclusive(id))
@@ -209,12 +212,36 @@ fn Model.is_outbid(self, id: Id, parent: Id?) -> Bool {
   )
 }
 
+// The last to ask, of the siblings that compete in a component's group under a parent.
+fn Model.winner(self, id: Id, parent: Id?) -> Id? {
+  @wishers.last_where(
+    other => (other == id or @share_group(id, other))
+      and @competes_under(other, parent)
+      and @wants_exclusive(other)
+  )
+}
+
+fn Model.is_ready(self, id: Id) -> Bool {
+  below = @first_exclusive(id) - 1
+  below == 0 or @supports(id, below)
+}
+
+// Whether a component is the holder under this parent, in a group that's waiting for its winner.
+fn Model.carries_on(self, id: Id, parent: Id?) -> Bool {
+  @waits(id)
+    and @is_holder(id)
+    and @components[id].parent == parent
+    and @winner(id, parent) is some(winner)
+    and not @is_ready(winner)
+}
+
 pub fn Model.target(self, id: Id) -> Int {
   component = @components[id]
   var target = component.would_reach()
   for parent in component.parents() {
     has_stood_aside = component.group is not none and not @competes_under(id, parent)
-    if has_stood_aside or @is_outbid(id, parent) { target = min(target, @first_exclusive(id) - 1) }
+    gives_way = @is_outbid(id, parent) and not @carries_on(id, parent)
+    if has_stood_aside or gives_way { target = min(target, @first_exclusive(id) - 1) }
     if parent is some(above) { target = min(target, @target(above)) }
   }
 

@@ -13,7 +13,7 @@ type Group = tabs | dialogs
 
 // A call that reports a step picks it by a number.
 type Call =
-  | declare_group(Group, Top)
+  | declare_group(Group, Top, Bool)
   | attach(Id, Id?, Group?)
   | set_desired(Id, Height)
   | set_cap(Id, Height)
@@ -49,11 +49,11 @@ fn Trial.new(top: Top, edit rng: random.Rng) -> Trial {
 fn Trial.make(edit self, call: Call) {
   var gone = List<Id>()
   match call {
-    :declare_group(group, height) => {
+    :declare_group(group, height, waits) => {
       from = @stages[height - 1]
       @both(
-        (edit tree) => tree.declare_group(group.name, from),
-        (edit model) => model.declare_group(group.name, height),
+        (edit tree) => tree.declare_group(group.name, from, waits),
+        (edit model) => model.declare_group(group.name, height, waits),
       )
     }
     :attach(id, parent, group) => {
@@ -120,6 +120,10 @@ fn Trial.both(
 
 fn Trial.start_steps(edit self) {
   steps = @tree.next_steps()
+  for step in steps {
+    if step.direction == :exit { expect not @leaves_for_nothing(step) }
+  }
+
   expect steps.map(step => @action_of(step)) == @model.next_steps()
   for step in steps {
     expect not @running.any(other => other.component == step.component)
@@ -127,6 +131,29 @@ fn Trial.start_steps(edit self) {
     expect @entered.has((step.component, step.stage)) == (step.direction == :exit)
     @running.push(step)
   }
+}
+
+// Whether an exit takes down a holder that isn't moving, in a group that waits, though its wishes
+// and its parent would let it stay, and the last sibling to want its place isn't ready. This reads
+// the caller's wishes from the model, and none of its decisions.
+fn Trial.leaves_for_nothing(self, exit: Step<Id, Stage>) -> Bool {
+  id = exit.component
+  leaver = @model.components[id]
+  height = @height_of(exit.stage)
+  first = @model.first_exclusive(id)
+  if not @model.waits(id) or height < first or leaver.destination != leaver.parent { return false }
+  if @own_limit(id) < height { return false }
+  if leaver.parent is some(parent) and @target_height(parent) < height { return false }
+
+  next = @model.wishers.last_where(other => {
+    rival = @model.components[other]
+    rival.group == leaver.group and rival.destination == leaver.parent and @wants_exclusive(other)
+  }) else return true
+
+  if next == id { return true }
+  if first == 1 { return false }
+  below = @stages[first - 2]
+  not @entered.has((next, below)) or @tree.status(next).running?.stage == below
 }
 
 fn Trial.report(edit self, index: Int, outcome: Outcome) -> List<Id> {
@@ -290,6 +317,10 @@ fn Trial.action_of(self, step: Step<Id, Stage>) -> Action {
   Action { id: step.component, direction: step.direction, stage: @height_of(step.stage) }
 }
 
+fn random_declaration(edit rng: random.Rng, group: Group, top: Top) -> Call {
+  :declare_group(group, Top(1 + rng.below(top)), rng.below(3) > 0)
+}
+
 // Favors progress and the top stage, since evenly drawn calls seldom get a deep tree off the
 // ground.
 fn random_call(edit rng: random.Rng, top: Top) -> Call {
@@ -334,7 +365,7 @@ test "a long, busy run with declared groups agrees with the model and keeps the 
   top = Top(each(1..=stage_count))
   var rng = random.new(seed), trial = Trial(top, edit rng)
   for _ in 0..4 {
-    for group in Group.all { trial.make(:declare_group(group, Top(1 + rng.below(top)))) }
+    for group in Group.all { trial.make(random_declaration(edit rng, group, top)) }
     for _ in 0..100 { trial.make(random_call(edit rng, top)) }
     trial.drain()
   }
@@ -352,8 +383,40 @@ test "tabs that move between windows agree with the model and keep the rules" (s
 test "tabs of a declared group that move between windows do too" (seed: u64) {
   top = Top(each(2..=4))
   var rng = random.new(seed), trial = Trial(top, edit rng)
-  trial.make(:declare_group(:tabs, Top(1 + rng.below(top))))
+  trial.make(random_declaration(edit rng, :tabs, top))
   move_tabs_around(edit trial, edit rng, each(2..=3))
+}
+
+// A switch only waits for a page that's low on the ladder, so here pages are often sent back down,
+// or detached and attached again. Their two windows are sometimes lowered under them.
+test "pages that wait for each other agree with the model and keep the rules" (seed: u64) {
+  top = Top(each(2..=4))
+  var rng = random.new(seed), trial = Trial(top, edit rng)
+  trial.make(:declare_group(:tabs, Top(2 + rng.below(top - 1)), true))
+  for window in 0..2 {
+    trial.make(:attach(window, none, none))
+    trial.make(:set_desired(window, top))
+  }
+
+  for _ in 0..400 {
+    page = Id(2 + rng.below(5))
+    window = Id(rng.below(2))
+    trial.make(match rng.below(40) {
+      0..=3 => :attach(page, window, :tabs)
+      4 => :detach(page)
+      5..=7 => :set_desired(page, top)
+      8..=10 => :set_desired(page, Height(rng.below(top + 1)))
+      11 => :set_cap(Id(rng.below(7)), Height(rng.below(top + 1)))
+      12..=15 => :remove_cap(Id(rng.below(7)))
+      16..=17 => :move(page, window)
+      18 => :report(u8(rng.below(256)), :failed)
+      19..=20 => :retry(Id(rng.below(7)))
+      21..=29 => :next_steps
+      else => :report(u8(rng.below(256)), :completed)
+    })
+  }
+
+  trial.drain()
 }
 
 fn move_tabs_around(edit trial: Trial, edit rng: random.Rng, windows: Int) {

@@ -45,9 +45,9 @@ pub fn open_pages(edit tree: Screens) {
   _ = run(edit tree)
 }
 
-pub fn paged_window(from: Stage) -> Screens {
+pub fn paged_window(from: Stage, waits: Bool = false) -> Screens {
   var tree = Screens.new(Stage.all)
-  tree.declare_group("pages", from)
+  tree.declare_group("pages", from, waits)
   open_pages(edit tree)
   tree
 }
