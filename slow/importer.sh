@@ -16,6 +16,7 @@ data Name { app: Text, path: List<u8>, n: u8? }
 
 fn exercise<Id: Key + Copy + Owned, Stage: Key + Copy + Owned>(a: Id, b: Id, low: Stage, high: Stage) {
   var tree = Tree<Id, Stage>.new([low, high])
+  tree.declare_group("tabs", from: low, waits: true)
   tree.attach(a)
   tree.attach(b, parent: a, group: "tabs")
   tree.set_desired(a, :at(high))
@@ -31,6 +32,7 @@ fn exercise<Id: Key + Copy + Owned, Stage: Key + Copy + Owned>(a: Id, b: Id, low
   }
 
   Console.print("{tree.level(a) == :off} {tree.status(a).is_moving} {tree.has(b)}")
+  Console.print("{tree.holder(none, "tabs") == b}")
   tree.detach(a)
 }
 

@@ -9,6 +9,7 @@ type Stage = created | visible | active
 type Scene = Tree<Int, Stage>
 
 data WrongCount { job: Text, expected: Int, performed: Int }
+data WrongHolder { expected: Int }
 
 // Completes steps until there are none left, and returns how many there were.
 fn run(edit scene: Scene) -> Int {
@@ -53,6 +54,53 @@ fn switch_to_each_tab() -> Int {
   }
 
   count
+}
+
+// Every page starts off, so each switch has to wait for the next one to be created. The pages that
+// have been shown go on competing.
+fn switch_to_each_page(waits: Bool) -> Int {
+  var scene = Scene.new(Stage.all), count = 0
+  scene.declare_group("pages", from: :visible, waits)
+  for id in 0..size { scene.attach(id, group: "pages") }
+  for id in 0..size {
+    scene.set_desired(id, :at(:active))
+    count += run(edit scene)
+    if scene.holder(none, "pages") != id { fail WrongHolder { expected: id } }
+  }
+
+  count
+}
+
+// The holder has a large tree inside it, which a page that fails to load mustn't cost a pass over.
+fn fail_to_load_each_page() -> Int {
+  var scene = Scene.new(Stage.all), count = 0
+  scene.declare_group("pages", from: :visible, waits: true)
+  scene.attach(0, group: "pages")
+  for id in 1..size { scene.attach(id, parent: 0) }
+  for id in 0..size { scene.set_desired(id, :at(:active)) }
+  _ = run(edit scene)
+  for id in size..2 * size {
+    scene.attach(id, group: "pages")
+    scene.set_desired(id, :at(:active))
+    for step in scene.next_steps() {
+      scene.report(step, :failed)
+      count += 1
+    }
+  }
+
+  count + run(edit scene)
+}
+
+// Seeing that a group has no members mustn't cost a pass over the tree.
+fn declare_a_group_for_each() -> Int {
+  var scene = Scene.new(Stage.all)
+  for id in 0..size {
+    scene.declare_group("group {id}", from: :created)
+    scene.attach(id, group: "group {id}")
+    scene.set_desired(id, :at(:created))
+  }
+
+  run(edit scene)
 }
 
 fn move_all_to_a_lower_parent() -> Int {
@@ -109,6 +157,10 @@ fn main() {
   measure("deep", 6 * size, () => raise_and_detach(scene_of(id => id - 1)))
   measure("bushy", 6 * size, () => raise_and_detach(scene_of(id => (id - 1) / 4)))
   measure("tabs", 2 * (size - 1), () => switch_to_each_tab())
+  measure("pages", 5 * size - 2, () => switch_to_each_page(waits: false))
+  measure("pages that wait", 5 * size - 2, () => switch_to_each_page(waits: true))
+  measure("failed loads", size, () => fail_to_load_each_page())
+  measure("declarations", size, () => declare_a_group_for_each())
   measure("moves", 2 * (size - 1), () => move_all_to_a_lower_parent())
   measure("merge", size - 1, () => merge_windows())
   measure("tear-offs", 2 * (size - 2), () => tear_off_tabs())
