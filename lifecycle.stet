@@ -152,7 +152,7 @@ pub fn Tree.attach(edit self, id: Id, parent: Id? = none, group: Text? = none) f
   }
 
   if @has(id) { fail :already_attached }
-  serial = @planner.attach(@parent_serial(parent), group)
+  serial = @planner.attach(@staying_parent_serial(parent), group)
   @names.add(id, serial)
 }
 
@@ -225,7 +225,7 @@ pub fn Tree.move(edit self, id: Id, parent: Id?) fails Refusal {
       and @is_named(after.destination, parent)
   }
 
-  if not @planner.move(@staying_serial(id), @parent_serial(parent)) { fail :cycle }
+  if not @planner.move(@staying_serial(id), @staying_parent_serial(parent)) { fail :cycle }
 }
 
 // Brings a component and everything inside it down and off the ladder, and then forgets them. This
@@ -408,9 +408,9 @@ pub fn Tree.status(self, id: Id) -> Status<Id, Stage> fails Refusal {
 // parent's child.
 pub fn Tree.holder(self, parent: Id?, group: Text) -> Id? fails Refusal {
   claim succeeds == if parent is some(id) { @has(id) }
+  claim if succeeds and result is some(holder) { @group(holder) == group }
 
-  above = parent.map(id => @names.serials.get(id) else fail Refusal.unknown_parent)
-  seat = Seat { parent: above, group: @planner.positions.group_named(group) }
+  seat = Seat { parent: @parent_serial(parent), group: @planner.positions.group_named(group) }
   @names.id_of(try @planner.positions.holder(seat))
 }
 
@@ -432,7 +432,11 @@ fn Tree.staying_serial(self, id: Id) -> Serial fails Refusal {
 
 fn Tree.parent_serial(self, parent: Id?) -> Serial? fails Refusal {
   id = try parent
-  serial = @names.serials.get(id) else fail :unknown_parent
+  @names.serials.get(id) else fail :unknown_parent
+}
+
+fn Tree.staying_parent_serial(self, parent: Id?) -> Serial? fails Refusal {
+  serial = try @parent_serial(parent)
   if @planner.plan(serial).is_detaching { fail :parent_detaching }
   serial
 }

@@ -8,8 +8,8 @@ must only panic explicitly
 import ./lifecycle { Level, Refusal, Status, Step, Tree }
 import ./src/positions { Direction, Group, Height, Outcome, Positions, Serial, Top }
 
-// The first three are SPEC.md's rules, in terms of what a user can read. Stages are Ints, so that
-// they cover ladders of any length and order.
+// These are SPEC.md's rules and those of groups, in terms of what a user can read. Stages are Ints,
+// so that they cover ladders of any length and order.
 pub type Scene = Tree<Text, Int>
 
 // A child only sets foot in a stage that its parent has finished entering, and hasn't begun to
@@ -51,6 +51,24 @@ pub fn are_both_in(tree: Scene, a: Text, b: Text, stage: Int) -> Bool {
   first.parent == second.parent
     and has_reached(tree, first, stage)
     and has_reached(tree, second, stage)
+}
+
+// Returns whether a component is given as a group's holder, and whether it's a child of that parent
+// that has reached the stage. It's the holder just when it's such a child, and in the group.
+pub fn holds_and_has_reached(
+  tree: Scene,
+  id: Text,
+  parent: Text?,
+  name: Text,
+  stage: Int,
+) -> (Bool, Bool) {
+  claim succeeds == (tree.has(id) and if parent is some(above) { tree.has(above) })
+  claim if succeeds and tree.first_exclusive(name) == stage {
+    result.0 == (result.1 and tree.group(id) == name)
+  }
+
+  status = tree.status(id)
+  (tree.holder(parent, name) == id, status.parent == parent and has_reached(tree, status, stage))
 }
 
 // Whether a component is in a stage or in any above it, even partly.

@@ -687,6 +687,7 @@ fn Planner.try_remove(edit self, serial: Serial) -> Bool {
 
   if not @plans[serial].is_detaching { return false }
   parent = @positions.all[serial].parent
+  prove every _, plan in @plans { plan.move?.to != serial }
   if not @positions.remove(serial) { return false }
 
   @plans.swap_remove(serial)
