@@ -297,7 +297,19 @@ pub fn Planner.detach(edit self, root: Serial) {
         or (@shares_fate(other, plan) and @facts(other)?.destination != serial)
     }
 
+    spec earlier = self
     @mark_detaching(serial)
+
+    // These steps keep the search short, which matters to importers (see slow/importer.sh).
+    prove every other: Serial {
+      other == serial or @is_staying(other) == earlier.is_staying(other)
+    }
+
+    prove every other, plan in @plans {
+      other == serial or pending.has(other) or @shares_fate(other, plan)
+    }
+
+    prove @shares_fate(serial, @plans[serial])
   }
 
   @reconsider(root)
@@ -669,6 +681,12 @@ fn Planner.try_move(edit self, serial: Serial) {
 
   @plans[serial].move = none
   unlink(edit @plans, serial, position.parent)
+
+  // These steps keep the search short, which matters to importers (see slow/importer.sh).
+  prove @only_unlinked(serial, position.parent, old self)
+  prove every other: Serial { @facts(other) == (old self).facts(other) }
+  prove every other: Serial { @is_staying(other) == (old self).is_staying(other) }
+  prove @detaches_whole_subtrees() and @follows(old self)
   @withdraw_under(serial, position.parent)
   if position.parent is some(left) { @stale.push_back(left) }
 }
@@ -694,6 +712,11 @@ fn Planner.try_remove(edit self, serial: Serial) -> Bool {
   @maybe_ready.swap_remove(serial)
   @removed.push(serial)
   unlink(edit @plans, serial, parent)
+
+  // These steps keep the search short, which matters to importers (see slow/importer.sh).
+  prove @only_unlinked(serial, parent, old self)
+  prove every other: Serial { other == serial or @facts(other) == (old self).facts(other) }
+  prove every other: Serial { @is_staying(other) == (old self).is_staying(other) }
   if parent is some(left) { @stale.push_back(left) }
   true
 }

@@ -222,6 +222,30 @@ spec fn Plan.has_same_state(self, other: Plan) -> Bool {
     and @is_detaching == other.is_detaching
 }
 
+// Whether a parent has lost one dependent, and nothing else has happened except to that one.
+spec fn Planner.only_unlinked(self, serial: Serial, parent: Serial?, before: Planner) -> Bool {
+  (every other: Serial {
+    other == serial
+      or (@plans.has(other) == before.plans.has(other)
+        and @positions.all.get(other) == before.positions.all.get(other))
+  })
+    and (every other, plan in @plans {
+      before.plans.get(other) is some(earlier)
+        and plan.has_same_state(earlier)
+        and plan.target == earlier.target
+        and (other == serial or plan.move == earlier.move)
+        and (other == parent or identical(plan.dependents, earlier.dependents))
+    })
+    and every other, plan in @plans {
+      every dependent: Serial {
+        plan.dependents.has(dependent)
+          == (before.plans.get(other) is some(earlier)
+            and earlier.dependents.has(dependent)
+            and (dependent != serial or other != parent))
+      }
+    }
+}
+
 spec fn Planner.has_same_components(self, before: Planner) -> Bool {
   identical(@plans, before.plans)
     and identical(@positions, before.positions)
