@@ -29,20 +29,13 @@ None.
 - A wish that's withdrawn before the next call of `next_steps` causes no step.
 - A failed exit leaves the component in that stage. Counting it as gone would let a parent be torn
   down around a live child.
-- A group's exclusive stages are the one that it was declared from and all above it, or just the top
-  if it wasn't declared. A declaration covers that name under every parent, and among roots.
-- A declaration replaces any earlier one, and is refused while any attached component is in the
-  group, even one that's being detached. If its stage isn't on the ladder, that refusal comes first.
-- A group's holder is the sibling that's in an exclusive stage, even partly. It can be asked for
-  under any attached parent, even one that's being detached.
-- A sibling competes if its wish reaches an exclusive stage, unless its cap, a failed entry or a
-  detach keeps it below them all. The last of those to ask is the winner, and the others stop just
-  below the exclusive stages.
+- A declaration from a stage that isn't on the ladder is refused for that, even if the group is also
+  in use.
+- A holder can be asked for under any attached parent, even one that's being detached.
 - In a group that doesn't wait, the winner climbs the other stages while the holder is stepping
   down.
-- In a group that waits, the holder carries on as if nobody else had asked until the winner is
-  ready, which means firmly in the stage just below the exclusive ones. No third sibling enters them
-  meanwhile, even if the holder leaves.
+- In a group that waits, a holder that has finished leaving the exclusive stages doesn't return
+  while the winner gets ready, so nobody is in them until then.
 - A component that's waiting to move is held down by both parents. If the old one is lowered or
   detached meanwhile, the component and all that's inside it come down, and then climb again.
 - Setting a desired level doesn't retry a failed step, so a caller that restates its wishes can't

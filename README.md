@@ -1,8 +1,8 @@
 # lifecycle
 Moves a tree of components, such as screens, plug-ins or scene objects, up and down a ladder of
 stages. You say where you'd like each one to be, and it returns the steps to perform next: parents
-rise first, children come down first, and only one of a set of exclusive siblings reaches the top.
-It does no work itself and never waits, so a step can take as long as it needs.
+rise first, children come down first, and only one of a group of siblings is in its exclusive
+stages. It does no work itself and never blocks, so a step can take as long as it needs.
 
 Add it to a Stet program with `stet add PATH/TO/THIS/FOLDER local/lifecycle`.
 
@@ -44,6 +44,7 @@ or `:off` for below the first stage, which is where a component starts.
 | Call | What it does |
 |-|-|
 | `Tree<Id, Stage>.new(ladder)` | Makes an empty tree. The ladder lists the stages from the lowest up. |
+| `declare_group(name, from:, waits:)` | Makes a stage and all above it exclusive for a group, and says whether it waits. Call it before you attach any member. |
 | `attach(id, parent:, group:)` | Adds a component. Siblings in the same group are exclusive, and roots count as siblings. |
 | `set_desired(id, level)` | Sets where it's heading. A running step is never interrupted: the component turns round after it. |
 | `set_cap(id, level)`, `remove_cap(id)` | Holds it and all that's inside it down, without forgetting their wishes. |
@@ -53,20 +54,34 @@ or `:off` for below the first stage, which is where a component starts.
 | `report(step, outcome)` | Says that a step has `:completed` or `:failed`. Report each once, in any order, to the tree that it came from. |
 | `retry(id)` | Lets a failed step be handed out again. |
 | `has(id)`, `level(id)`, `status(id)` | Say where it is, where it's heading, and which step is running or has failed. |
+| `holder(parent, group)` | Says which child of a parent, or with none which root, is in the group's exclusive stages. |
 
 A call that makes no sense fails with a `Refusal`, and changes nothing.
 
-- **Exclusive siblings.** The top goes to the last one to ask for it, and the others stop a stage
-  short. If that one withdraws, is capped or fails an entry, the one before gets the top back.
+- **Groups.** A group's exclusive stages are just the top, unless you declare it. After
+  `tree.declare_group("pages", from: :visible)`, only one page at a time is visible under each
+  parent, and among roots. A declaration replaces any earlier one, and is refused while any
+  component is in the group, even one that's being detached.
+- **Holders and winners.** The sibling that's in any exclusive stage, counting one that's entering
+  or leaving, is the *holder*, and another enters only after it has left them all. A sibling
+  competes if its wish reaches an exclusive stage, unless its cap, a failed entry or a detach keeps
+  it below them all. The last of those to ask is the *winner*, even if it asked for less than the
+  top, and the others stop just below the exclusive stages. When the winner stops competing, the one
+  before it wins again.
+- **Waiting.** The holder normally steps down as soon as another wins. With `waits: true`, it
+  carries on as if nobody else had asked until the winner is *ready*: that one has finished entering
+  the stage just below the exclusive ones, if there is one, and hasn't begun to leave it. What's
+  inside the winner isn't waited for. Meanwhile a holder that had begun to step down climbs back, no
+  third sibling enters, and the winner's target is the level that it will reach after the switch.
+  The holder's own wish, cap, parent or detach still lowers it at once.
 - **Failures.** A failed step leaves its component where it was, until you call `retry`, it takes a
   step the other way, or its detach begins. A failed exit therefore holds up its parent and its
   exclusive siblings. To abandon such a component, retry it and report its exits as completed.
 - **Moves.** A move happens as soon as there's room under the new parent. Until then
   `status(id).is_moving` is true, and the component heads no higher than both parents allow. So to
   keep it running, let the move finish before you lower or detach the old parent. An exclusive one
-  competes for the top under its new parent at once, and under the old one only while it's in the
-  top stage, which includes entering or leaving it. Otherwise its old siblings ignore it, and it
-  stops a stage short until it has moved.
+  competes under its new parent at once, and under the old one only while it's the holder there.
+  Otherwise its old siblings ignore it, and it stops below the exclusive stages until it has moved.
 - **Detaching.** `detach` and `report` return the ids that are gone, so that you can free what you
   keep for them. A detach forgets the failed step of each component that it begins to detach, as
   `retry` would, but an exit that fails after that holds it up until you retry. A component that was
@@ -81,12 +96,14 @@ a chain 10,000 deep by moves took 2 seconds, and that grows with the square of t
 `attach` the parent where you can.
 
 ## What's proved, and what's tested
-These are proved of `Tree`, for any calls and any ladder. proved.stet has the first three, and
+These are proved of `Tree`, for any calls and any ladder. proved.stet has the first four, and
 lifecycle.stet has each call's claims.
 - A child is never in a stage, even partly, unless its parent has finished entering that stage and
   hasn't begun to leave it.
-- No two exclusive siblings are in the top stage together, counting one that's still entering or
-  leaving it.
+- No two siblings of a group are in its exclusive stages together, counting one that's still
+  entering or leaving them.
+- `holder` gives a component just when it's that parent's child, is in the group, and is in an
+  exclusive stage, even partly.
 - A component's completed entries and exits for each stage strictly alternate, starting with an
   entry.
 - Each step from `next_steps` names the component, direction and stage that were begun. It's one
@@ -100,8 +117,10 @@ lifecycle.stet has each call's claims.
   forgets it returns its id.
 - `detach` forgets the failed step of each component that it begins to detach, and of no other that
   remains.
-- A refused call changes nothing. A call is refused just when an id, a stage, a step or a detach
-  rules it out, or when a move is turned down as a cycle. No move ever makes a cycle.
+- A group is exclusive from the stage that it was last declared from, or else from the top, and no
+  other call changes that.
+- A refused call changes nothing. A call is refused just when an id, a stage, a step, a detach or a
+  group's members rule it out, or when a move is turned down as a cycle. No move ever makes a cycle.
 - Every call ends, and none of the package's lookups or indexes can fail.
 
 **Where the proofs stop.**
@@ -113,18 +132,20 @@ lifecycle.stet has each call's claims.
 - A call could still panic if memory ran out, after 2^63 attachments, wishes or steps, or inside
   Stet's `sorted` library, which holds at most 2^48 entries.
 
-**Only tested** are each component's target, which exclusive sibling gets the top, when a failed
-step comes back, when a move happens, the order of steps and of gone ids, which `Refusal` a call
-gets, what `status` says of a waiting move or a failed step, that separate steps are never equal,
-and that a move which is refused as a cycle really is one. Besides examples, the tests make random
-calls on shuffled ladders of up to six stages, with many steps running at once. They compare each
-answer with a plain model, and check the rules on the steps that come out. They also check that a
-move only waits while something is in its way, that nobody goes without the top for a sibling that
-won't use it, and that a detach ends with no retry of a step that failed before it began.
+**Only tested** are each component's target, which sibling wins, all that waiting does, when a
+failed step comes back, when a move happens, the order of steps and of gone ids, which `Refusal` a
+call gets, what `status` says of a waiting move or a failed step, that separate steps are never
+equal, and that a move which is refused as a cycle really is one. Besides examples, the tests make
+random calls on shuffled ladders of up to six stages, with declared and undeclared groups and many
+steps running at once. They compare each answer with a plain model, and check the rules on the steps
+that come out. They also check that a move only waits while something is in its way, that nobody
+goes without an exclusive stage for a sibling that won't use one, that a holder in a group that
+waits never leaves for a sibling that isn't ready unless it's moving, and that a detach ends with no
+retry of a step that failed before it began.
 
-**When you add the package,** `stet add` doesn't run its proofs, and so reports 1 call of `panic`, 6
+**When you add the package,** `stet add` doesn't run its proofs, and so reports 1 call of `panic`, 7
 guards and 3 loops. The panic is the one in `sorted`, and three of the guards are those counters.
-The other three guards and the loops are proved here. Even so, a program that says `must terminate`
+The other four guards and the loops are proved here. Even so, a program that says `must terminate`
 or `must not panic` can't be released with this package, though `must only panic explicitly` is
 fine. Your first `stet prove` or `stet release` repeats some of the package's proofs for your own
 types, which takes about a minute. slow/importer.sh checks that they pass there.
