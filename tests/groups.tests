@@ -66,7 +66,7 @@ test "a group that isn't declared is exclusive from the top" {
 }
 
 test "a group can be declared again only once all its members have gone" {
-  var tree = paged_window(from: :visible)
+  var tree = paged_window(from: :visible, waits: each(false, true))
   expect tree.declare_group("pages", from: :visible) fails :group_in_use
   for id in ["search", "help", "inbox"] { tree.detach(id) }
   expect tree.declare_group("pages", from: :created) fails :group_in_use
