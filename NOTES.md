@@ -1,7 +1,13 @@
 # Notes
 
 ## Open questions
-None.
+- **What should a declaration do when two siblings are already in its exclusive stages?** Say inbox
+  and search are both visible, and pages is declared from visible. The ticket "Declare a group again
+  while it has members" would accept that and change no level, which breaks rule 4 at once. The
+  ticket doesn't lift rule 4, so just such a declaration is still refused, as `group_in_use`. To go
+  from a wide screen to a narrow one, first cap the other pages, as README.md shows. That destroys
+  no page. Should it be accepted instead? Then either rule 4 needs an exception while the extra
+  pages step down, or the declaration has to wait for them before it applies.
 
 ## Rules that must always hold
 1. A child is never at a higher stage than its parent, even halfway through a step or a move.
@@ -22,6 +28,8 @@ None.
     detach began.
 11. In a group that waits, a holder that isn't moving is never handed an exit for the sake of a
     sibling that isn't ready.
+12. A declaration never itself changes a component's level, wish, cap, running step or failed step.
+13. A new declaration applies to the existing members, with no wish restated.
 
 ## Other rules
 - The steps of one batch are in the order that their components were attached.
@@ -29,8 +37,10 @@ None.
 - A wish that's withdrawn before the next call of `next_steps` causes no step.
 - A failed exit leaves the component in that stage. Counting it as gone would let a parent be torn
   down around a live child.
-- A declaration from a stage that isn't on the ladder is refused for that, even if the group is also
-  in use.
+- Two siblings in the new exclusive stages refuse a declaration under all parents, not just theirs.
+  One that's being detached counts, and so does one that's waiting to move, under its old parent,
+  even if the declaration would have let it move.
+- Declaring an undeclared group from the top, without waiting, is declaring it as it stands.
 - A holder can be asked for under any attached parent, even one that's being detached.
 - In a group that doesn't wait, the winner climbs the other stages while the holder is stepping
   down.
