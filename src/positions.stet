@@ -56,7 +56,7 @@ pub type Positions {
   pub readonly top: Top,
   pub readonly all: Map<Serial, Position>,
   pub readonly declared: Map<Text, Group>,
-  member_counts: Map<Text, Int>,
+  members: Map<Text, Set<Serial>>,
   index: Index,
 }
   // Each component has a copy of its group, which is never out of date.
@@ -102,8 +102,13 @@ pub type Positions {
   claim every rung: Rung {
     (@index.children_on.get(rung) else 0) == @all.values().count(child => child.rung() == rung)
   }
-  claim every name: Text {
-    (@member_counts.get(name) else 0) == @all.values().count(member => member.is_in(name))
+  claim every serial, position in @all {
+    if position.group is some(group) {
+      @members.get(group.name) is some(serials) and serials.has(serial)
+    }
+  }
+  claim every name, serials in @members {
+    every serial in serials { @all.get(serial) is some(position) and position.is_in(name) }
   }
 
 // Lets a component see that its children or its siblings have stepped down without visiting them.
@@ -112,12 +117,20 @@ type Index { children_on: Map<Rung, Int> = Map(), holders: Map<Seat, Serial> = M
 pub fn Positions.new(top: Top) -> Positions {
   claim result.top == top and result.all.is_empty() and result.declared.is_empty()
 
-  Positions { top, all: Map(), declared: Map(), member_counts: Map(), index: Index {} }
+  Positions { top, all: Map(), declared: Map(), members: Map(), index: Index {} }
 }
 
 // A group that hasn't been declared is exclusive from the top, and doesn't wait.
 pub fn Positions.group_named(self, name: Text) -> Group {
   @declared.get(name) else Group { name, first_exclusive: @top }
+}
+
+// The components that are in a group, under any parent.
+pub fn Positions.members_of(self, name: Text) -> List<Serial> {
+  claim every serial in result { @all.get(serial) is some(position) and position.is_in(name) }
+  claim every serial, position in @all { result.has(serial) or not position.is_in(name) }
+
+  @members.get(name)?.keys() else []
 }
 
 // Replaces the group of that name if it has no members, and returns whether it did.
@@ -131,7 +144,7 @@ pub fn Positions.declare(edit self, group: Group) -> Bool {
 
   claim @top == old @top and identical(@all, old @all)
 
-  if (@member_counts.get(group.name) else 0) > 0 { return false }
+  if not @members_of(group.name).is_empty() { return false }
   @declared[group.name] = group
   true
 }
@@ -144,7 +157,7 @@ pub fn Positions.add(edit self, serial: Serial, parent: Serial?, group_name: Tex
   claim @changed_only(serial, old self)
 
   position = Position { parent, group: group_name.map(name => @group_named(name)) }
-  if group_name is some(name) { @member_counts.increment(name) }
+  if group_name is some(name) { @members.get_or_insert(name, Set()).add(serial) }
   @index.add(serial, position)
   @all[serial] = position
 }
@@ -160,7 +173,11 @@ pub fn Positions.remove(edit self, serial: Serial) -> Bool {
 
   position = @all[serial]
   if position.highest() > 0 or @has_child_at(serial, 0) { return false }
-  if position.group is some(group) { decrement(edit @member_counts, group.name) }
+  if position.group is some(group) {
+    @members[group.name].swap_remove(serial)
+    if @members[group.name].is_empty() { @members.swap_remove(group.name) }
+  }
+
   @index.remove(position)
   @all.swap_remove(serial)
   true

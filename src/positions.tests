@@ -62,3 +62,13 @@ test "an exclusive sibling enters the top only once the other has finished leavi
   positions.finish(window, :completed)
   expect positions.begin(panel, :enter)
 }
+
+test "a group's members are listed under every parent, until they're removed" {
+  var positions = window_with_panel()
+  positions.add(3, none, "pages")
+  positions.add(4, window, "pages")
+  positions.add(5, window, "tabs")
+  expect positions.members_of("pages") == [3, 4]
+  expect positions.remove(3) and positions.members_of("pages") == [4]
+  expect positions.remove(4) and positions.members_of("pages").is_empty()
+}
