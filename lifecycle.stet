@@ -61,7 +61,7 @@ pub table Refusal   | message: Str {
   detaching         | "the component is being detached"
   parent_detaching  | "the parent is being detached"
   not_running       | "the step isn't running, so it may have been reported already, or be another tree's"
-  group_in_use      | "a component that's still attached is in the group"
+  group_in_use      | "two siblings of the group are in the stages that would be exclusive"
 }
 
 Refusal is Shown {
@@ -120,18 +120,21 @@ pub fn Tree.new(ladder: [Stage]) -> Tree<Id, Stage> fails Refusal {
 
 // Makes a stage and all above it exclusive for the group of this name, under every parent and among
 // roots. A group that isn't declared is exclusive from the top. This replaces any earlier
-// declaration, and is refused while any component is in the group, even one that's being detached.
+// declaration, and applies at once to the members that are attached. It's refused while two
+// siblings of the group are in the stages that would be exclusive, even partly, so lower all but
+// one first.
 //
 // In a group that waits, the sibling that's in those stages carries on until the one that's to
 // replace it has finished entering the stage below them.
 pub fn Tree.declare_group(edit self, name: Text, from: Stage, waits: Bool = false) fails Refusal {
-  claim succeeds == (@ladder.has(from) and every id: Id { (old self).group(id) != name })
+  claim succeeds == (@ladder.has(from) and not (old self).has_two_in(name, from))
   claim if fails { identical(self, old self) }
   claim if succeeds { @first_exclusive(name) == from }
   claim every other: Text {
     other == name or @first_exclusive(other) == (old self).first_exclusive(other)
   }
 
+  // No component's level, wish, cap, running step or failed step changes.
   claim every id: Id { @facts(id) == (old self).facts(id) }
 
   group = Group { name, first_exclusive: @height_of(:at(from)), waits }
@@ -486,6 +489,11 @@ pub spec fn Tree.first_exclusive(self, name: Text) -> Stage? {
   } else {
     @ladder.last()
   }
+}
+
+// Whether two siblings of a group are both in a stage or in any above it, even partly.
+spec fn Tree.has_two_in(self, name: Text, stage: Stage) -> Bool {
+  @ladder.find(stage) is some(index) and @planner.positions.has_two_in(name, index + 1)
 }
 
 // Whether this step is running. It enters the stage just above its component, or exits the one that

@@ -177,7 +177,8 @@ pub fn crossings(top: Top, calls: [Call], watched: Serial, stage: Height) -> Lis
 // Skips a call that doesn't meet its `require`.
 fn make(edit positions: Positions, call: Call) {
   match call {
-    :declare(group) if group.first_exclusive <= positions.top => _ = positions.declare(group)
+    :declare(group) if group.first_exclusive <= positions.top and positions.can_declare(group) =>
+      positions.declare(group)
     :add(serial, parent, group) if not positions.all.has(serial) and is_known(positions, parent) =>
       positions.add(serial, parent, group)
     :remove(serial) if positions.all.has(serial) => _ = positions.remove(serial)

@@ -130,11 +130,21 @@ pub fn Planner.position(self, serial: Serial) -> read Position {
   @positions.all[serial]
 }
 
-// Replaces the group of that name if it has no members, and returns whether it did.
+// Replaces the group of that name, unless that would leave two siblings in its exclusive stages.
+// Returns whether it did.
 pub fn Planner.declare(edit self, group: Group) -> Bool {
-  proved require group.first_exclusive <= @positions.top
+  proved require @is_settled() and group.first_exclusive <= @positions.top
 
+  if group == @positions.group_named(group.name) { return true }
+  if not @positions.can_declare(group) { return false }
+
+  // Every bid has to be in before any member moves.
+  members = @positions.members_of(group.name)
+  for serial in members { @withdraw(serial) }
   @positions.declare(group)
+  for serial in members { @contend(serial) }
+  for serial in members { @reconsider(serial) }
+  true
 }
 
 pub fn Planner.attach(edit self, parent: Serial?, group: Text?) -> Serial {

@@ -133,20 +133,43 @@ pub fn Positions.members_of(self, name: Text) -> List<Serial> {
   @members.get(name)?.keys() else []
 }
 
-// Replaces the group of that name if it has no members, and returns whether it did.
-pub fn Positions.declare(edit self, group: Group) -> Bool {
+// Whether a group could be declared without leaving two siblings in its exclusive stages.
+pub fn Positions.can_declare(self, group: Group) -> Bool {
+  claim result == not @has_two_in(group.name, group.first_exclusive)
+
+  if group.first_exclusive >= @group_named(group.name).first_exclusive { return true }
+  var parents = Set<Serial?>()
+  for serial in @members_of(group.name) {
+    position = @all[serial]
+    if position.highest() >= group.first_exclusive and not parents.add(position.parent) {
+      return false
+    }
+  }
+
+  true
+}
+
+// Replaces the group of that name, and its members' copies of it.
+pub fn Positions.declare(edit self, group: Group) {
   require group.first_exclusive <= @top
-  claim result == every _, position in @all { not position.is_in(group.name) }
-  claim if result { @declared.get(group.name) == group } else { identical(self, old self) }
+  proved require not @has_two_in(group.name, group.first_exclusive)
+  claim @top == old @top and @declared.get(group.name) == group
   claim every other: Text {
     other == group.name or @declared.get(other) == (old @declared).get(other)
   }
 
-  claim @top == old @top and identical(@all, old @all)
+  claim every serial: Serial {
+    @all.get(serial) == (old @all).get(serial).map(before => before.regrouped(group))
+  }
 
-  if not @members_of(group.name).is_empty() { return false }
+  for serial in @members_of(group.name) {
+    edit position = @all[serial]
+    if position.held_seat() is some(seat) { @index.holders.swap_remove(seat) }
+    position.group = group
+    if position.held_seat() is some(seat) { @index.holders[seat] = serial }
+  }
+
   @declared[group.name] = group
-  true
 }
 
 // Adds a component, off the ladder.
@@ -257,7 +280,7 @@ fn Positions.has_child_at(self, serial: Serial, height: Height) -> Bool {
   (@index.children_on.get((serial, height)) else 0) > 0
 }
 
-// Every change to a component goes through here, which keeps the index up to date.
+// Every step and move goes through here, which keeps the index up to date.
 fn Positions.put(edit self, serial: Serial, position: Position) {
   proved require @all.has(serial) and @fits(serial, position)
   proved require position.group == @all[serial].group
@@ -291,6 +314,24 @@ fn decrement<K: Key>(edit counts: Map<K, Int>, key: K) {
 
 pub spec fn Position.is_in(self, name: Text) -> Bool {
   @group is some(group) and group.name == name
+}
+
+spec fn Position.regrouped(self, group: Group) -> Position {
+  if @is_in(group.name) { Position { ..self, group } } else { self }
+}
+
+// Whether two siblings of a group are both at or above a height, even partly.
+pub spec fn Positions.has_two_in(self, name: Text, height: Int) -> Bool {
+  any serial, a in @all {
+    any other, b in @all {
+      other != serial
+        and a.parent == b.parent
+        and a.is_in(name)
+        and b.is_in(name)
+        and a.highest() >= height
+        and b.highest() >= height
+    }
+  }
 }
 
 pub spec fn clash(a: Position, b: Position) -> Bool {

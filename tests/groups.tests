@@ -65,11 +65,11 @@ test "a group that isn't declared is exclusive from the top" {
     == ["inbox exit active, search enter created", "search enter visible", "search enter active"]
 }
 
-test "a group can be declared again only once all its members have gone" {
+test "a group can be declared again while its members are going, and once they've gone" {
   var tree = paged_window(from: :visible, waits: each(false, true))
-  expect tree.declare_group("pages", from: :visible) fails :group_in_use
+  tree.declare_group("pages", from: :visible)
   for id in ["search", "help", "inbox"] { tree.detach(id) }
-  expect tree.declare_group("pages", from: :created) fails :group_in_use
+  tree.declare_group("pages", from: :active)
   _ = run(edit tree)
   tree.declare_group("pages", from: :created)
 
@@ -80,12 +80,6 @@ test "a group can be declared again only once all its members have gone" {
 
   _ = run(edit tree)
   expect tree.level("inbox") == :off
-}
-
-test "a group can't be declared for the first time while it has a member, even one that's off" {
-  var tree = Screens.new(Stage.all)
-  tree.attach("inbox", group: "pages")
-  expect tree.declare_group("pages", from: :visible) fails :group_in_use
 }
 
 test "a group can't be declared from a stage that isn't on the ladder" {

@@ -31,7 +31,10 @@ pub data Model {
 
 pub fn Model.declare_group(edit self, name: Text, from: Int, waits: Bool) fails Refusal {
   if from > @top { fail :unknown_stage }
-  if @components.any((_, component) => component.group == name) { fail :group_in_use }
+  inside = @components.values()
+    .filter(member => member.group == name and member.touches(from))
+    .map(member => member.parent)
+  if Set.of(inside).size < inside.size { fail :group_in_use }
   @declared[name] = Declaration { from, waits }
 }
 

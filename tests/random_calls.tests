@@ -360,7 +360,7 @@ test "a long, busy run agrees with the model and keeps the rules" (seed: u64) {
   }
 }
 
-// Each round declares the groups again, which is refused unless they've emptied.
+// Each round declares the groups again.
 test "a long, busy run with declared groups agrees with the model and keeps the rules" (seed: u64) {
   top = Top(each(1..=stage_count))
   var rng = random.new(seed), trial = Trial(top, edit rng)
