@@ -49,13 +49,7 @@ fn Trial.new(top: Top, edit rng: random.Rng) -> Trial {
 fn Trial.make(edit self, call: Call) {
   var gone = List<Id>()
   match call {
-    :declare_group(group, height, waits) => {
-      from = @stages[height - 1]
-      @both(
-        (edit tree) => tree.declare_group(group.name, from, waits),
-        (edit model) => model.declare_group(group.name, height, waits),
-      )
-    }
+    :declare_group(group, height, waits) => @declare_group(group, height, waits)
     :attach(id, parent, group) => {
       name: Text? = group?.name
       @both(
@@ -116,6 +110,19 @@ fn Trial.both(
   reason = refusal(() => on_tree(edit @tree))
   expect reason == refusal(() => on_model(edit @model))
   expect reason is none or @tree == before
+}
+
+// Declaring a group a second time has to change nothing.
+fn Trial.declare_group(edit self, group: Group, height: Top, waits: Bool) {
+  from = @stages[height - 1]
+  @both(
+    (edit tree) => tree.declare_group(group.name, from, waits),
+    (edit model) => model.declare_group(group.name, height, waits),
+  )
+
+  before = @tree
+  _ = refusal(() => @tree.declare_group(group.name, from, waits))
+  expect @tree == before
 }
 
 fn Trial.start_steps(edit self) {
@@ -371,6 +378,20 @@ test "a long, busy run with declared groups agrees with the model and keeps the 
   }
 }
 
+test "a busy run whose groups keep being declared agrees with the model too" (seed: u64) {
+  top = Top(each(1..=stage_count))
+  var rng = random.new(seed), trial = Trial(top, edit rng)
+  for _ in 0..3 {
+    for _ in 0..100 {
+      trial.make(random_call(edit rng, top))
+      group = if rng.below(4) == 0 { Group.dialogs } else { Group.tabs }
+      if rng.below(5) == 0 { trial.make(random_declaration(edit rng, group, top)) }
+    }
+
+    trial.drain()
+  }
+}
+
 // Moves and exclusive groups seldom meet in the runs above. Here the first components are windows,
 // and four more are tabs that keep moving between them and asking for the top. With three windows,
 // two tabs that are both at the top can be waiting for the same place. With three stages, a tab can
@@ -385,6 +406,11 @@ test "tabs of a declared group that move between windows do too" (seed: u64) {
   var rng = random.new(seed), trial = Trial(top, edit rng)
   trial.make(random_declaration(edit rng, :tabs, top))
   move_tabs_around(edit trial, edit rng, each(2..=3))
+}
+
+test "tabs whose group keeps being declared while they move do too" (seed: u64) {
+  var rng = random.new(seed), trial = Trial(Top(each(2..=4)), edit rng)
+  move_tabs_around(edit trial, edit rng, each(2..=3), redeclares: true)
 }
 
 // A switch only waits for a page that's low on the ladder, so here pages are often sent back down,
@@ -419,7 +445,12 @@ test "pages that wait for each other agree with the model and keep the rules" (s
   trial.drain()
 }
 
-fn move_tabs_around(edit trial: Trial, edit rng: random.Rng, windows: Int) {
+fn move_tabs_around(
+  edit trial: Trial,
+  edit rng: random.Rng,
+  windows: Int,
+  redeclares: Bool = false,
+) {
   top = Top(trial.model.top)
   count = windows + 4
   for id in 0..count {
@@ -430,6 +461,7 @@ fn move_tabs_around(edit trial: Trial, edit rng: random.Rng, windows: Int) {
   }
 
   for _ in 0..300 {
+    if redeclares and rng.below(6) == 0 { trial.make(random_declaration(edit rng, :tabs, top)) }
     tab = Id(windows + rng.below(4))
     trial.make(match rng.below(20) {
       0..=2 => :set_desired(tab, top)
