@@ -23,6 +23,8 @@ pub fn Contenders.remove(edit self, seat: Seat, bid: Bid) {
   if ranked.is_empty() { @by_seat.swap_remove(seat) }
 }
 
+pub fn Contenders.clear(edit self, seat: Seat) { @by_seat.swap_remove(seat) }
+
 // The contender with the highest bid.
 pub fn Contenders.favorite(self, seat: Seat) -> Serial? {
   ranked = try @by_seat.get(seat)

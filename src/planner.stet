@@ -140,9 +140,12 @@ pub fn Planner.declare(edit self, group: Group) -> Bool {
 
   // Every bid has to be in before any member moves.
   members = @positions.members_of(group.name)
-  for serial in members { @withdraw(serial) }
+  for serial in members { @clear_seats(serial) }
   @positions.declare(group)
   for serial in members { @contend(serial) }
+
+  // Bidding has only queued members, and most of them many times over.
+  @stale.clear()
   for serial in members { @reconsider(serial) }
   true
 }
@@ -490,6 +493,14 @@ fn Planner.withdraw(edit self, serial: Serial) {
   claim @has_same_components(old self)
 
   for parent in @parents_of(serial) { @withdraw_under(serial, parent) }
+}
+
+// Withdraws a component and all its rivals, which is quicker than one by one.
+fn Planner.clear_seats(edit self, serial: Serial) {
+  proved require @plans.has(serial)
+  claim @has_same_components(old self)
+
+  for parent in @parents_of(serial) { @contenders.clear(@seat_under(serial, parent) else return) }
 }
 
 fn Planner.withdraw_under(edit self, serial: Serial, parent: Serial?) {

@@ -91,15 +91,38 @@ fn fail_to_load_each_page() -> Int {
   count + run(edit scene)
 }
 
-// Seeing that a group has no members mustn't cost a pass over the tree.
+// Finding a group's members mustn't cost a pass over the tree.
 fn declare_a_group_for_each() -> Int {
   var scene = Scene.new(Stage.all)
   for id in 0..size {
     scene.declare_group("group {id}", from: :created)
     scene.attach(id, group: "group {id}")
     scene.set_desired(id, :at(:created))
+    scene.declare_group("group {id}", from: :visible)
   }
 
+  run(edit scene)
+}
+
+// Every page is waiting below the exclusive stages, and is shown once those begin higher up.
+fn widen_the_screen() -> Int {
+  var scene = scene_of(_ => 0, "pages")
+  scene.declare_group("pages", from: :visible, waits: true)
+  _ = run(edit scene)
+  scene.declare_group("pages", from: :active)
+  run(edit scene)
+}
+
+// Each page is inside the one before it, and loses to a rival that only wants to be visible. So one
+// declaration changes every target, each of which depends on all those above it.
+fn declare_nested_pages() -> Int {
+  var scene = scene_of(id => id - 1, "pages")
+  for id in 1..size {
+    scene.attach(size + id, id - 1, "pages")
+    scene.set_desired(size + id, :at(:visible))
+  }
+
+  scene.declare_group("pages", from: :visible)
   run(edit scene)
 }
 
@@ -161,6 +184,8 @@ fn main() {
   measure("pages that wait", 5 * size - 2, () => switch_to_each_page(waits: true))
   measure("failed loads", size, () => fail_to_load_each_page())
   measure("declarations", size, () => declare_a_group_for_each())
+  measure("wider screen", size - 2, () => widen_the_screen())
+  measure("nested pages", 2 * size + 2, () => declare_nested_pages())
   measure("moves", 2 * (size - 1), () => move_all_to_a_lower_parent())
   measure("merge", size - 1, () => merge_windows())
   measure("tear-offs", 2 * (size - 2), () => tear_off_tabs())
