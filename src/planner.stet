@@ -134,19 +134,45 @@ pub fn Planner.position(self, serial: Serial) -> read Position {
 // Returns whether it did.
 pub fn Planner.declare(edit self, group: Group) -> Bool {
   proved require @is_settled() and group.first_exclusive <= @positions.top
+  claim result == not (old @positions).has_two_in(group.name, group.first_exclusive)
+  claim @is_settled() and @has_same_facts(old self)
+  claim if not result or group == (old @positions).group_named(group.name) {
+    identical(self, old self)
+  }
+
+  claim if result { @positions.group_named(group.name) == group }
+  claim every other: Text {
+    other == group.name or @positions.declared.get(other) == (old @positions).declared.get(other)
+  }
 
   if group == @positions.group_named(group.name) { return true }
   if not @positions.can_declare(group) { return false }
 
   // Every bid has to be in before any member moves.
   members = @positions.members_of(group.name)
-  for serial in members { @clear_seats(serial) }
+  for serial in members {
+    invariant @has_same_components(old self)
+
+    @clear_seats(serial)
+  }
+
   @positions.declare(group)
-  for serial in members { @contend(serial) }
+  spec regrouped = self
+  for serial in members {
+    invariant @has_same_components(regrouped)
+
+    @contend(serial)
+  }
 
   // Bidding has only queued members, and most of them many times over.
   @stale.clear()
-  for serial in members { @reconsider(serial) }
+  for serial in members {
+    invariant @is_settled() and @has_same_facts(old self)
+    invariant identical(@positions.declared, regrouped.positions.declared)
+
+    @reconsider(serial)
+  }
+
   true
 }
 

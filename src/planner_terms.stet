@@ -72,6 +72,12 @@ pub spec fn Planner.changed_only(self, serial: Serial, before: Planner) -> Bool 
   }
 }
 
+pub spec fn Planner.has_same_facts(self, before: Planner) -> Bool {
+  @positions.top == before.positions.top and every serial: Serial {
+    @facts(serial) == before.facts(serial) and @knows(serial) == before.knows(serial)
+  }
+}
+
 // Whether a step is now running for a component that had none, and is one that it may take.
 pub spec fn Planner.began(self, step: Step, before: Planner) -> Bool {
   before.facts(step.serial) is some(idle)

@@ -129,6 +129,9 @@ pub fn Positions.group_named(self, name: Text) -> Group {
 pub fn Positions.members_of(self, name: Text) -> List<Serial> {
   claim every serial in result { @all.get(serial) is some(position) and position.is_in(name) }
   claim every serial, position in @all { result.has(serial) or not position.is_in(name) }
+  claim every j in 0..result.size {
+    every i in 0..j { result[i] != result[j] }
+  }
 
   @members.get(name)?.keys() else []
 }
@@ -138,12 +141,22 @@ pub fn Positions.can_declare(self, group: Group) -> Bool {
   claim result == not @has_two_in(group.name, group.first_exclusive)
 
   if group.first_exclusive >= @group_named(group.name).first_exclusive { return true }
-  var parents = Set<Serial?>()
-  for serial in @members_of(group.name) {
-    position = @all[serial]
-    if position.highest() >= group.first_exclusive and not parents.add(position.parent) {
-      return false
+  members = @members_of(group.name)
+  var holders = Map<Serial?, Serial>()
+  for done, serial in members {
+    invariant every parent, holder in holders {
+      members[..done].has(holder)
+        and @all[holder].parent == parent
+        and @all[holder].highest() >= group.first_exclusive
     }
+
+    invariant every seen in members[..done] {
+      @all[seen].highest() < group.first_exclusive or holders.get(@all[seen].parent) == seen
+    }
+
+    position = @all[serial]
+    if position.highest() < group.first_exclusive { continue }
+    if holders.put(position.parent, serial) is not none { return false }
   }
 
   true
@@ -162,7 +175,26 @@ pub fn Positions.declare(edit self, group: Group) {
     @all.get(serial) == (old @all).get(serial).map(before => before.regrouped(group))
   }
 
-  for serial in @members_of(group.name) {
+  members = @members_of(group.name)
+  for done, serial in members {
+    invariant every other: Serial {
+      @all.get(other) == (old @all).get(other).map(before => {
+        if members[..done].has(other) { Position { ..before, group } } else { before }
+      })
+    }
+
+    invariant every other, position in @all {
+      if position.held_seat() is some(seat) { @index.holders.get(seat) == other }
+    }
+
+    invariant every seat, holder in @index.holders {
+      @all.get(holder) is some(position) and position.held_seat() == seat
+    }
+
+    invariant every rung: Rung {
+      (@index.children_on.get(rung) else 0) == @all.values().count(child => child.rung() == rung)
+    }
+
     edit position = @all[serial]
     if position.held_seat() is some(seat) { @index.holders.swap_remove(seat) }
     position.group = group
