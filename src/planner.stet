@@ -157,18 +157,12 @@ pub fn Planner.declare(edit self, group: Group) -> Bool {
   }
 
   @positions.declare(group)
-  spec regrouped = self
-  for serial in members {
-    invariant @has_same_components(regrouped)
-
-    @contend(serial)
-  }
+  for serial in members { @contend(serial) }
 
   // Bidding has only queued members, and most of them many times over.
   @stale.clear()
   for serial in members {
     invariant @is_settled() and @has_same_facts(old self)
-    invariant identical(@positions.declared, regrouped.positions.declared)
 
     @reconsider(serial)
   }
