@@ -189,3 +189,13 @@ test "pages of other parents and siblings of other groups aren't in the way" {
   expect run(edit tree).is_empty() and tree.holder("window", "dialogs") is none
   expect tree.holder(none, "pages") == "clock" and tree.holder("window", "pages") == "inbox"
 }
+
+test "a holder counts under its old parent, even if the declaration would let it move" {
+  var tree = wide_window()
+  tree.attach("clock", group: "pages")
+  tree.set_desired("clock", :at(:active))
+  tree.set_desired("inbox", :at(:visible))
+  tree.move("inbox", none)
+  expect tree.status("inbox").is_moving
+  expect tree.declare_group("pages", from: :visible) fails :group_in_use
+}
