@@ -44,7 +44,7 @@ or `:off` for below the first stage, which is where a component starts.
 | Call | What it does |
 |-|-|
 | `Tree<Id, Stage>.new(ladder)` | Makes an empty tree. The ladder lists the stages from the lowest up. |
-| `declare_group(name, from:, waits:)` | Makes a stage and all above it exclusive for a group, and says whether it waits. Call it before you attach any member. |
+| `declare_group(name, from:, waits:)` | Makes a stage and all above it exclusive for a group, and says whether it waits. You can call it again while the group has members. |
 | `attach(id, parent:, group:)` | Adds a component. Siblings in the same group are exclusive, and roots count as siblings. |
 | `set_desired(id, level)` | Sets where it's heading. A running step is never interrupted: the component turns round after it. |
 | `set_cap(id, level)`, `remove_cap(id)` | Holds it and all that's inside it down, without forgetting their wishes. |
@@ -60,8 +60,16 @@ A call that makes no sense fails with a `Refusal`, and changes nothing.
 
 - **Groups.** A group's exclusive stages are just the top, unless you declare it. After
   `tree.declare_group("pages", from: :visible)`, only one page at a time is visible under each
-  parent, and among roots. A declaration replaces any earlier one, and is refused while any
-  component is in the group, even one that's being detached.
+  parent, and among roots.
+- **Declaring again.** A declaration replaces any earlier one, and applies at once to the members
+  that are attached, even those that are moving or being detached. They keep their levels, wishes,
+  caps, running and failed steps, and places in the order of asking. Their targets follow from it,
+  and a waiting move that now has room happens. Declaring a group as it stands changes nothing.
+- **Making more stages exclusive.** A declaration is refused, as `group_in_use`, while two siblings
+  of the group are in the stages that it would make exclusive, counting one that's entering or
+  leaving. So to go from several visible pages to one, cap all but one under each parent at created,
+  perform the steps, declare the group from visible, and remove the caps. No page is destroyed, and
+  no wish has to be restated.
 - **Holders and winners.** The sibling that's in any exclusive stage, counting one that's entering
   or leaving, is the *holder*, and another enters only after it has left them all. A sibling
   competes if its wish reaches an exclusive stage, unless its cap, a failed entry or a detach keeps
@@ -93,7 +101,8 @@ A call that makes no sense fails with a `Refusal`, and changes nothing.
 A call visits only the components that it could affect, and a move also visits its new ancestors. In
 trees of 100,000 components, wide or deep, a step took 1 to 3 microseconds on average. But building
 a chain 10,000 deep by moves took 2 seconds, and that grows with the square of the depth, so give
-`attach` the parent where you can.
+`attach` the parent where you can. A declaration visits each of the group's members, and for 100,000
+of them took 1 to 3 times as long as attaching them.
 
 ## What's proved, and what's tested
 These are proved of `Tree`, for any calls and any ladder. proved.stet has the first four, and
@@ -118,9 +127,13 @@ lifecycle.stet has each call's claims.
 - `detach` forgets the failed step of each component that it begins to detach, and of no other that
   remains.
 - A group is exclusive from the stage that it was last declared from, or else from the top, and no
-  other call changes that.
-- A refused call changes nothing. A call is refused just when an id, a stage, a step, a detach or a
-  group's members rule it out, or when a move is turned down as a cycle. No move ever makes a cycle.
+  other call changes that. The rules above for siblings and for `holder` go by that stage, even for
+  members that were attached before the declaration.
+- A declaration changes no component's level, wish, cap, running step or failed step. It's refused
+  just when its stage isn't on the ladder, or two siblings of the group are in or above that stage,
+  even partly.
+- A refused call changes nothing. The other calls are refused just when an id, a stage, a step or a
+  detach rules them out, or when a move is turned down as a cycle. No move ever makes a cycle.
 - Every call ends, and none of the package's lookups or indexes can fail.
 
 **Where the proofs stop.**
@@ -133,15 +146,16 @@ lifecycle.stet has each call's claims.
   Stet's `sorted` library, which holds at most 2^48 entries.
 
 **Only tested** are each component's target, which sibling wins, all that waiting does, when a
-failed step comes back, when a move happens, the order of steps and of gone ids, which `Refusal` a
-call gets, what `status` says of a waiting move or a failed step, that separate steps are never
+failed step comes back, when a move happens, that all of those follow a new declaration, that
+declaring a group as it stands changes nothing, the order of steps and of gone ids, which `Refusal`
+a call gets, what `status` says of a waiting move or a failed step, that separate steps are never
 equal, and that a move which is refused as a cycle really is one. Besides examples, the tests make
-random calls on shuffled ladders of up to six stages, with declared and undeclared groups and many
-steps running at once. They compare each answer with a plain model, and check the rules on the steps
-that come out. They also check that a move only waits while something is in its way, that nobody
-goes without an exclusive stage for a sibling that won't use one, that a holder in a group that
-waits never leaves for a sibling that isn't ready unless it's moving, and that a detach ends with no
-retry of a step that failed before it began.
+random calls on shuffled ladders of up to six stages, with groups that are undeclared or keep being
+declared, and many steps running at once. They compare each answer with a plain model, and check the
+rules on the steps that come out. They also check that a move only waits while something is in its
+way, that nobody goes without an exclusive stage for a sibling that won't use one, that a holder in
+a group that waits never leaves for a sibling that isn't ready unless it's moving, and that a detach
+ends with no retry of a step that failed before it began.
 
 **When you add the package,** `stet add` doesn't run its proofs, and so reports 1 call of `panic`, 7
 guards and 3 loops. The panic is the one in `sorted`, and three of the guards are those counters.
