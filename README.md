@@ -106,24 +106,25 @@ of them took 1 to 3 times as long as attaching them.
 
 ## What's proved, and what's tested
 These are proved of `Tree`, for any calls and any ladder. proved.stet has the first four, and
-lifecycle.stet has each call's claims.
+lifecycle.stet has each call's claims. A component is *partly* in a stage while it's entering or
+leaving it. Its parent is the one that `status` gives, which is the old one while it waits to move.
 - A child is never in a stage, even partly, unless its parent has finished entering that stage and
   hasn't begun to leave it.
-- No two siblings of a group are in its exclusive stages together, counting one that's still
-  entering or leaving them.
-- `holder` gives a component just when it's that parent's child, is in the group, and is in an
-  exclusive stage, even partly.
+- No two siblings of a group are in its exclusive stages together, even partly.
+- `holder` gives the parent's child that's in the group's exclusive stages, even partly, or none if
+  there's no such child.
 - A component's completed entries and exits for each stage strictly alternate, starting with an
   entry.
 - Each step from `next_steps` names the component, direction and stage that were begun. It's one
   rung from where the component is, and is its only running step. No step is begun without being
   returned.
 - No entry is handed out above a component's own wish or cap, or while it's being detached.
-- `report` accepts a step just when that step is running in this tree, and ends it and no other. A
-  completed step moves its component by one rung, a failed one leaves it where it was, and nothing
-  else changes a level.
+- `report` accepts a step just when it equals one that's running in this tree, and ends that one and
+  no other. A completed step moves its component by one rung, a failed one leaves it where it was,
+  and nothing else changes a level.
 - A component is only forgotten once it's been detached and is off the ladder, and the call that
-  forgets it returns its id.
+  forgets it returns its id. A detach also takes what's inside the component, counting what's
+  waiting to move in, but not what's waiting to move out.
 - `detach` forgets the failed step of each component that it begins to detach, and of no other that
   remains.
 - A group is exclusive from the stage that it was last declared from, or else from the top, and no
@@ -132,8 +133,10 @@ lifecycle.stet has each call's claims.
 - A declaration changes no component's level, wish, cap, running step or failed step. It's refused
   just when its stage isn't on the ladder, or two siblings of the group are in or above that stage,
   even partly.
-- A refused call changes nothing. The other calls are refused just when an id, a stage, a step or a
-  detach rules them out, or when a move is turned down as a cycle. No move ever makes a cycle.
+- No move ever puts a component inside itself.
+- A refused call changes nothing. Apart from the refusals above and a move that's refused as a
+  `cycle`, a call is only refused for an unknown id or stage, an id that's already attached, a
+  component that's being detached, or a ladder that's empty or repeats a stage.
 - Every call ends, and none of the package's lookups or indexes can fail.
 
 **Where the proofs stop.**
@@ -145,17 +148,24 @@ lifecycle.stet has each call's claims.
 - A call could still panic if memory ran out, after 2^63 attachments, wishes or steps, or inside
   Stet's `sorted` library, which holds at most 2^48 entries.
 
-**Only tested** are each component's target, which sibling wins, all that waiting does, when a
-failed step comes back, when a move happens, that all of those follow a new declaration, that
-declaring a group as it stands changes nothing, the order of steps and of gone ids, which `Refusal`
-a call gets, what `status` says of a waiting move or a failed step, that separate steps are never
-equal, and that a move which is refused as a cycle really is one. Besides examples, the tests make
-random calls on shuffled ladders of up to six stages, with groups that are undeclared or keep being
-declared, and many steps running at once. They compare each answer with a plain model, and check the
-rules on the steps that come out. They also check that a move only waits while something is in its
-way, that nobody goes without an exclusive stage for a sibling that won't use one, that a holder in
-a group that waits never leaves for a sibling that isn't ready unless it's moving, and that a detach
-ends with no retry of a step that failed before it began.
+**Only tested:**
+- Each component's target, which sibling wins, all that waiting does, and when a move happens.
+- That those follow a new declaration, and that declaring a group as it stands changes nothing.
+- That a failed step isn't handed out again until it should be.
+- That two steps which were handed out separately are never equal. This is what stops a repeated
+  report of an old step from ending a later attempt at the same stage.
+- That a move is only refused as a `cycle` if the new parent is the component itself, is inside it,
+  or is still moving in or out of it. The proofs would allow any move to a parent to be refused.
+- Which `Refusal` a call gets, the order of steps and of gone ids, and what `status` says of a
+  waiting move or a failed step.
+
+Besides examples, the tests make random calls on up to seven components and six stages, with many
+steps running at once, and groups that are undeclared or keep being declared. They compare each
+answer with a plain model, check the rules on the steps that come out, and check that:
+- a move only waits while something is in its way
+- nobody goes without an exclusive stage for a sibling that won't use one
+- in a group that waits, a holder that isn't moving never leaves for a sibling that isn't ready
+- a detach ends with no retry of a step that failed before it began.
 
 **When you add the package,** `stet add` doesn't run its proofs, and so reports 1 call of `panic`, 7
 guards and 3 loops. The panic is the one in `sorted`, and three of the guards are those counters.
