@@ -47,3 +47,51 @@ search and help in the group pages.
 5. **Twin trees accept each other's step.** Two trees were given the same calls. The second accepted
    the first's step as completed, and then refused the report that its own had failed, so its level
    was wrong. The owner has already chosen to keep this limit.
+
+## 2027-01-07, of c1e18a4
+**No bug found.** This review looked where the one above didn't. Four more things are for the owner
+to decide. It didn't check README.md's part on proofs.
+
+### What I tried
+- 300,000 random runs on up to eight components, judged without the tests' model, which could share
+  a mistake with the code. From 2.6 million points in them, I ran the tree to its end twice, with
+  reports in random order. Once every step was completed, and once some steps failed every time
+  until all were retried at the end.
+  - No run looped, and both ways ended alike, at the levels and parents that the wishes give.
+  - With no failure and no further change, nothing came down and climbed again unless it or an
+    ancestor was moving.
+- An importer that says `must only panic explicitly`, released with eight pairs of id and stage
+  types. They included recursive variants, arrays, the largest u64, texts that look alike, Decimals
+  and `()`, with ladders of one stage and a group whose name is empty.
+- A web page that keeps a tree in its state, and importers built for JavaScript and WebAssembly. On
+  eight large jobs, those two took as many steps as the native build. JavaScript was 4 to 13 times
+  slower.
+- 16 jobs with 25,000 and 100,000 components, such as closing every page in turn, flattening a
+  chain, canceling many waiting moves, and passing each window's page to the next window. All took
+  about 3 seconds or less, apart from item 4. Memory stayed flat while pages came and went.
+
+### For the owner to decide
+Each of these was seen, and follows from the rules as they're written. The ladder is created,
+visible, active.
+
+1. **A page can be destroyed for one that's moving away.** Pages is declared from created, waiting.
+   Player is active under the root right, and inbox, which asked later, is active under the root
+   left. Set the root popup, which is off, to active. Move inbox to popup, and then player to left.
+   Player exits active, visible and created, and enters them all again. Inbox outbids it under left,
+   though inbox is only waiting to leave, and takes no step. Declared from visible, player is hidden
+   and shown again. README.md says that a move lowers a component "only as far as it has to". Should
+   player just wait where it is?
+2. **A page that failed to load can take the screen later, unasked.** Pages is declared from
+   visible, waiting, and inbox is active under window. Search asks for active, and its entry into
+   visible fails, so inbox comes back. Later, cap window at off, run, remove the cap and run. Now
+   search is active and inbox is created, with no retry and no new wish. Search's exit from created
+   forgot its failure, and it's still the last to have asked.
+3. **A failed entry above the first exclusive stage leaves nobody active.** Start as in item 2, but
+   let search's entry into active be the one that fails. Search stays visible and the holder, inbox
+   stays created, and no step comes. README.md's rule for who competes says so, but a user may
+   expect the old page back, as it is after a failed entry into created or visible.
+4. **Trying a refused declaration after each report is slow in a large group.** With every page
+   visible, I capped all but one at created, as README.md says, and tried to declare the group from
+   visible after each reported exit. That took 0.4 seconds for 10,000 pages, and 67 seconds for
+   100,000, since a refusal also costs time for each member. Only the caller can avoid it, by
+   waiting until all the exits have been reported.
