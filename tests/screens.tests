@@ -8,16 +8,22 @@ pub fn describe(steps: [Step<Text, Stage>]) -> Text {
   steps.map(step => "{step.component} {step.direction} {step.stage}").join(", ")
 }
 
-// Completes steps until there are none left, and describes each batch.
-pub fn run(edit tree: Screens) -> List<Text> {
+// Completes steps until there are none left, apart from one that's to fail, and describes each
+// batch.
+pub fn run(edit tree: Screens, failing: Str? = none) -> List<Text> {
   var batches = List<Text>()
   loop {
     steps = tree.next_steps()
     if steps.is_empty() { return batches }
     batches.push(describe(steps))
-    for step in steps { tree.report(step, :completed) }
+    for step in steps {
+      tree.report(step, if describe([step]) == failing { :failed } else { :completed })
+    }
   }
 }
+
+// Describes the failed step that a component's status gives.
+pub fn failure_of(tree: Screens, id: Text) -> Text? { describe([try tree.status(id).failed]) }
 
 // Returns the next step, which has to be the only one.
 pub fn only_step(edit tree: Screens, expected: Str) -> Step<Text, Stage> {
