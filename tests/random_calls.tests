@@ -36,6 +36,9 @@ type Trial {
   entered: Set<(Id, Stage)> = Set(),
   // The components that have had a step fail since their detach began.
   failed_while_detaching: Set<Id> = Set(),
+  // The stage that a component failed to exit, if it has been meant to leave each time that steps
+  // were asked for since, and hasn't been retried.
+  stuck_in: Map<Id, Stage> = Map(),
 }
 
 // The stages are shuffled numbers, so one that's mistaken for its height or its index names
@@ -74,7 +77,10 @@ fn Trial.make(edit self, call: Call) {
       @both((edit tree) => tree.move(id, parent), (edit model) => model.move(id, parent))
     :detach(id) => @both((edit tree) => gone = tree.detach(id), (edit model) => model.detach(id))
     :next_steps => @start_steps()
-    :retry(id) => @both((edit tree) => tree.retry(id), (edit model) => model.retry(id))
+    :retry(id) => {
+      @both((edit tree) => tree.retry(id), (edit model) => model.retry(id))
+      @stuck_in.swap_remove(id)
+    }
     :report(pick, outcome) => if not @running.is_empty() {
       gone = @report(Int(pick) % @running.size, outcome)
     }
@@ -89,7 +95,10 @@ fn Trial.make(edit self, call: Call) {
   @model.settle()
   expect gone.sorted() == before.keys().filter(id => not @model.components.has(id)).sorted()
 
-  for id in gone { @failed_while_detaching.swap_remove(id) }
+  for id in gone {
+    @failed_while_detaching.swap_remove(id)
+    @stuck_in.swap_remove(id)
+  }
 
   // Children are gone before their parents.
   for index, id in gone {
@@ -126,6 +135,10 @@ fn Trial.declare_group(edit self, group: Group, height: Top, waits: Bool) {
 }
 
 fn Trial.start_steps(edit self) {
+  for id, stage in copy @stuck_in {
+    if @target_height(id) >= @height_of(stage) { @stuck_in.swap_remove(id) }
+  }
+
   steps = @tree.next_steps()
   for step in steps {
     if step.direction == :exit { expect not @leaves_for_nothing(step) }
@@ -138,6 +151,24 @@ fn Trial.start_steps(edit self) {
     expect @entered.has((step.component, step.stage)) == (step.direction == :exit)
     @running.push(step)
   }
+
+  for id, _ in @model.components {
+    if @withheld_exit(id) is some(stage) { expect @stuck_in.get(id) == stage }
+  }
+}
+
+// The stage that a component is meant to leave, if no step of its own or child keeps it there.
+fn Trial.withheld_exit(self, id: Id) -> Stage? {
+  status = @tree.status(id)
+  :at(stage) = status.level else return none
+  if status.running is not none or @target_height(id) >= @height_of(stage) { return none }
+  for other, _ in @model.components {
+    child = @tree.status(other)
+    is_in_stage = @entered.has((other, stage)) or child.running?.stage == stage
+    if child.parent == id and is_in_stage { return none }
+  }
+
+  stage
 }
 
 // Whether an exit takes down a holder that isn't moving, in a group that waits, though its wishes
@@ -172,8 +203,9 @@ fn Trial.report(edit self, index: Int, outcome: Outcome) -> List<Id> {
       :enter => @entered.add((step.component, step.stage))
       :exit => @entered.swap_remove((step.component, step.stage))
     }
-  } else if @tree.status(step.component).is_detaching {
-    @failed_while_detaching.add(step.component)
+  } else {
+    if @tree.status(step.component).is_detaching { @failed_while_detaching.add(step.component) }
+    if step.direction == :exit { @stuck_in[step.component] = step.stage }
   }
 
   @tree.report(step, outcome)
