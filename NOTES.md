@@ -30,6 +30,8 @@
     sibling that isn't ready.
 12. A declaration never itself changes a component's level, wish, cap, running step or failed step.
 13. A new declaration applies to the existing members, with no wish restated.
+14. Once steps have been asked for while a component was meant to stay in a stage, no earlier failed
+    exit from that stage holds anything up.
 
 ## Other rules
 - The steps of one batch are in the order that their components were attached.

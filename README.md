@@ -85,6 +85,8 @@ A call that makes no sense fails with a `Refusal`, and changes nothing.
 - **Failures.** A failed step leaves its component where it was, until you call `retry`, it takes a
   step the other way, or its detach begins. A failed exit therefore holds up its parent and its
   exclusive siblings. To abandon such a component, retry it and report its exits as completed.
+  `next_steps` also forgets a failed exit if the component's target, for whatever reason, is no
+  longer below that stage.
 - **Moves.** A move happens as soon as there's room under the new parent. Until then
   `status(id).is_moving` is true, and the component heads no higher than both parents allow. So to
   keep it running, let the move finish before you lower or detach the old parent. An exclusive one

@@ -274,12 +274,14 @@ pub fn Tree.detach(edit self, id: Id) -> ignorable List<Id> fails Refusal {
 
 // Returns the steps to perform now, which count as running from here on and aren't returned again.
 // None of them depends on another. Call this again after each change or report.
+//
+// It first forgets each failed exit whose component's target is no longer below that stage.
 pub fn Tree.next_steps(edit self) -> List<Step<Id, Stage>> {
   // Each step names the component, direction and stage that were begun, and is that component's
   // only one.
   claim every step in result { @is_performing(step) }
   claim every step in result {
-    (old self).facts(step.component) is some(before)
+    (old self).standing_facts(step.component) is some(before)
       and before.running is none
       and @facts(step.component) == Facts { ..before, running: step.planned }
   }
@@ -288,9 +290,10 @@ pub fn Tree.next_steps(edit self) -> List<Step<Id, Stage>> {
     every i in 0..j { result[i].component != result[j].component }
   }
 
-  // No step is begun without being returned.
+  // No step is begun without being returned, and just the failures that no longer stand are
+  // forgotten.
   claim every id: Id {
-    @facts(id) == (old self).facts(id) or any step in result { step.component == id }
+    @facts(id) == (old self).standing_facts(id) or any step in result { step.component == id }
   }
 
   // Nothing is raised above its wish or its cap, or while it's being detached.
@@ -319,9 +322,9 @@ pub fn Tree.next_steps(edit self) -> List<Step<Id, Stage>> {
 }
 
 // Reports how a step ended. One that failed leaves its component where it was, and isn't handed
-// out again until you call retry, or the component takes a step the other way or begins to be
-// detached. After a failed exit the component is still in that stage, so whatever needs it out of
-// the way waits.
+// out again until you call retry, next_steps forgets it, or the component takes a step the other
+// way or begins to be detached. After a failed exit the component is still in that stage, so
+// whatever needs it out of the way waits.
 //
 // Returns the detached components that are gone now, children first. Their ids can be used again.
 pub fn Tree.report(edit self, step: Step<Id, Stage>, outcome: Outcome) -> ignorable List<Id>
@@ -478,6 +481,11 @@ fn Tree.named_step(self, planned: planner.Step) -> Step<Id, Stage> {
 
 // All that the caller has said of a component, and where its steps have brought it.
 spec fn Tree.facts(self, id: Id) -> Facts? { @planner.facts(try @names.serials.get(id)) }
+
+// The same, without a failed step that asking for steps would now forget.
+spec fn Tree.standing_facts(self, id: Id) -> Facts? {
+  @planner.standing_facts(try @names.serials.get(id))
+}
 
 // The group that a component was attached with.
 pub spec fn Tree.group(self, id: Id) -> Text? { @facts(id)?.group }

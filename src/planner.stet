@@ -24,7 +24,7 @@ pub data Plan {
   cap: Height,
   target: Height = 0,
   running: Step? = none,
-  // The last step to end, if it failed and no retry or detach has forgotten it.
+  // The last step to end, if it failed and hasn't been forgotten.
   failed: Step? = none,
   move: Move? = none,
   is_detaching: Bool = false,
@@ -48,13 +48,19 @@ fn Plan.own_limit(self) -> Height {
   }
 }
 
+// Forgets a failed exit from a stage that the component is now meant to stay in.
+fn Plan.forget_lapsed_failure(edit self) {
+  if @failed is some(step) and step.direction == :exit and @target >= step.height { @failed = none }
+}
+
 pub type Planner {
   pub readonly positions: Positions,
   pub readonly plans: Map<Serial, Plan> = Map(),
   contenders: Contenders = Contenders.new(),
   // The components whose plans may be out of date. It's empty between calls.
   stale: Deque<Serial> = Deque(),
-  // The components that may have become ready for a step since the last were handed out.
+  // The components that may have become ready for a step, or to forget a failed one, since steps
+  // were last asked for.
   maybe_ready: Set<Serial> = Set(),
   pub readonly removed: List<Serial> = [],
   attached_count: Int = 0,
@@ -396,10 +402,13 @@ fn Planner.mark_detaching(edit self, serial: Serial) {
 // Returns the components that have been removed since the last call, children before parents.
 pub fn Planner.take_removed(edit self) -> List<Serial> { replace(edit @removed, []) }
 
-// Starts every step that's wanted and safe, in the order that the components were attached.
+// Forgets the failures that have lapsed, and starts every step that's wanted and safe, in the order
+// that the components were attached.
 pub fn Planner.next_steps(edit self) -> List<Step> {
   proved require @is_settled()
   claim @is_settled() and @only_began(result, old self)
+
+  for serial in @maybe_ready { @plans[serial].forget_lapsed_failure() }
 
   // Clearing the set would keep its memory, and make each later call pay for the largest batch.
   serials = replace(edit @maybe_ready, Set()).keys().sorted()

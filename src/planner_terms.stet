@@ -32,6 +32,15 @@ pub spec fn Planner.facts(self, serial: Serial) -> Facts? {
   }
 }
 
+// What asking for steps leaves of a component's facts, before any step begins. A failed exit stands
+// while the target is below its stage.
+pub spec fn Planner.standing_facts(self, serial: Serial) -> Facts? {
+  facts = try @facts(serial)
+  plan = try @plans.get(serial)
+  stands = facts.failed is some(step) and (step.direction == :enter or plan.target < step.height)
+  Facts { ..facts, failed: if stands { facts.failed } else { none } }
+}
+
 // Whether a component is attached, or has been removed but not yet returned by take_removed.
 pub spec fn Planner.knows(self, serial: Serial) -> Bool {
   @plans.has(serial) or @removed.has(serial)
@@ -80,7 +89,7 @@ pub spec fn Planner.has_same_facts(self, before: Planner) -> Bool {
 
 // Whether a step is now running for a component that had none, and is one that it may take.
 pub spec fn Planner.began(self, step: Step, before: Planner) -> Bool {
-  before.facts(step.serial) is some(idle)
+  before.standing_facts(step.serial) is some(idle)
     and idle.running is none
     and @facts(step.serial) == Facts { ..idle, running: step }
     and if step.direction == :enter {
@@ -88,7 +97,8 @@ pub spec fn Planner.began(self, step: Step, before: Planner) -> Bool {
     }
 }
 
-// Whether these steps have begun, each for another component, and nothing else has happened.
+// Whether these steps have begun, each for another component, and nothing else has happened except
+// that lapsed failures were forgotten.
 pub spec fn Planner.only_began(self, steps: [Step], before: Planner) -> Bool {
   @positions.top == before.positions.top
     and (every step in steps { @began(step, before) })
@@ -97,7 +107,8 @@ pub spec fn Planner.only_began(self, steps: [Step], before: Planner) -> Bool {
     })
     and every serial: Serial {
       @knows(serial) == before.knows(serial)
-        and (@facts(serial) == before.facts(serial) or any step in steps { step.serial == serial })
+        and (@facts(serial) == before.standing_facts(serial)
+          or any step in steps { step.serial == serial })
     }
 }
 

@@ -89,6 +89,14 @@ pub fn Model.settle(edit self) {
 }
 
 pub fn Model.next_steps(edit self) -> List<Action> {
+  for id in @components.keys() {
+    if @components[id].failed is some(action)
+        and action.direction == :exit
+        and @target(id) >= action.stage {
+      @components[id].failed = none
+    }
+  }
+
   actions = @components.keys().filter_map(id => @next_action(id))
   for action in actions { @components[action.id].running = action }
   actions
