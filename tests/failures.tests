@@ -1,4 +1,6 @@
-import ./screens { Screens, Stage, active_window, failure_of, only_step, open_pages, run }
+import ./screens {
+  Screens, Stage, active_window, failure_of, only_step, open_pages, paged_window, run,
+}
 
 test "a failed entry holds a component and its children down until it's retried" {
   var tree = active_window()
@@ -95,4 +97,143 @@ test "a failed exit is forgotten once the parent no longer needs it" {
 
   tree.set_cap("window", :at(:visible))
   expect run(edit tree) == ["inbox exit active", "window exit active"]
+}
+
+test "a failed entry is only forgotten if steps are asked for while the wish is below it" {
+  var tree = undeclared_pages()
+  tree.set_desired("search", :at(:created))
+  tree.report(only_step(edit tree, "search enter created"), :failed)
+  tree.set_desired("search", :off)
+  tree.set_desired("search", :at(:created))
+  expect run(edit tree).is_empty()
+
+  tree.set_desired("search", :off)
+  expect run(edit tree).is_empty()
+  tree.set_desired("search", :at(:created))
+  expect run(edit tree) == ["search enter created"]
+}
+
+// Search asked last, but failed to become visible, so the inbox is active again.
+fn window_with_a_failed_search() -> Screens {
+  var tree = paged_window(from: :visible, waits: true)
+  tree.set_desired("search", :at(:active))
+  expect run(edit tree, failing: "search enter visible") == [
+    "search enter created",
+    "inbox exit active",
+    "inbox exit visible",
+    "search enter visible",
+    "inbox enter visible",
+    "inbox enter active",
+  ]
+
+  tree
+}
+
+const switch_to_search: List<Text> = [
+  "inbox exit active",
+  "inbox exit visible",
+  "search enter visible",
+  "search enter active",
+]
+
+test "a page that failed to load doesn't take the screen when its window comes back" {
+  var tree = window_with_a_failed_search()
+  tree.set_cap("window", :off)
+  _ = run(edit tree)
+  tree.remove_cap("window")
+  expect run(edit tree) == [
+    "window enter created",
+    "window enter visible, inbox enter created, search enter created",
+    "window enter active, inbox enter visible",
+    "inbox enter active",
+  ]
+
+  expect tree.level("search") == :at(:created) and tree.status("search").target == :at(:created)
+  expect failure_of(tree, "search") == "search enter visible"
+  tree.set_desired("search", :at(:active))
+  expect run(edit tree).is_empty()
+
+  tree.retry("search")
+  expect run(edit tree) == switch_to_search
+}
+
+test "a page's own cap doesn't forget its failed entry, but its own wish does" {
+  var tree = window_with_a_failed_search()
+  tree.set_cap("search", :off)
+  expect run(edit tree) == ["search exit created"]
+  tree.remove_cap("search")
+  expect run(edit tree) == ["search enter created"]
+
+  tree.set_desired("search", :at(:created))
+  expect failure_of(tree, "search") == "search enter visible"
+  expect run(edit tree).is_empty()
+  expect failure_of(tree, "search") is none
+
+  tree.set_desired("search", :at(:active))
+  expect run(edit tree) == switch_to_search
+}
+
+// The window is capped at off, and search has failed to exit created as well.
+fn window_with_a_twice_failed_search() -> Screens {
+  var tree = window_with_a_failed_search()
+  tree.set_cap("window", :off)
+  expect run(edit tree, failing: "search exit created") == [
+    "inbox exit active, search exit created",
+    "window exit active, inbox exit visible",
+    "window exit visible, inbox exit created",
+  ]
+
+  tree
+}
+
+test "a failed exit only hides a failed entry while it lasts" {
+  var tree = window_with_a_twice_failed_search()
+  expect failure_of(tree, "search") == "search exit created"
+  tree.remove_cap("window")
+  expect run(edit tree) == [
+    "window enter visible, inbox enter created",
+    "window enter active, inbox enter visible",
+    "inbox enter active",
+  ]
+
+  expect tree.level("search") == :at(:created)
+  expect failure_of(tree, "search") == "search enter visible"
+}
+
+test "a retry or a detach forgets a failed entry and a failed exit at once" {
+  var tree = window_with_a_twice_failed_search()
+  if each(true, false) { tree.retry("search") } else { tree.detach("search") }
+  expect failure_of(tree, "search") is none
+  _ = only_step(edit tree, "search exit created")
+}
+
+test "a failed entry into a lower stage replaces the first" {
+  var tree = window_with_a_failed_search()
+  tree.set_cap("search", :off)
+  _ = run(edit tree)
+  tree.remove_cap("search")
+  tree.report(only_step(edit tree, "search enter created"), :failed)
+
+  tree.set_desired("search", :at(:created))
+  expect run(edit tree).is_empty()
+  expect failure_of(tree, "search") == "search enter created"
+
+  tree.set_desired("search", :off)
+  expect run(edit tree).is_empty()
+  tree.set_desired("search", :at(:active))
+  expect run(edit tree) == ["search enter created"] + switch_to_search
+}
+
+test "an entry that fails during a detach is remembered, and holds nothing up" {
+  var tree = undeclared_pages()
+  tree.set_desired("search", :at(:created))
+  _ = run(edit tree)
+  tree.set_desired("search", :at(:visible))
+  entry = only_step(edit tree, "search enter visible")
+  tree.detach("search")
+  tree.report(entry, :failed)
+
+  exit = only_step(edit tree, "search exit created")
+  expect tree.status("search").failed == entry
+  expect tree.report(exit, :completed) == ["search"]
 }
