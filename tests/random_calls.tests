@@ -39,6 +39,9 @@ type Trial {
   // The stage that a component failed to exit, if it has been meant to leave each time that steps
   // were asked for since, and hasn't been retried.
   stuck_in: Map<Id, Stage> = Map(),
+  // The stage that a component last failed to enter, if its own wish has reached that stage each
+  // time that steps were asked for since, and it hasn't been retried.
+  barred_from: Map<Id, Stage> = Map(),
 }
 
 // The stages are shuffled numbers, so one that's mistaken for its height or its index names
@@ -79,7 +82,7 @@ fn Trial.make(edit self, call: Call) {
     :next_steps => @start_steps()
     :retry(id) => {
       @both((edit tree) => tree.retry(id), (edit model) => model.retry(id))
-      @stuck_in.swap_remove(id)
+      @forget_failures(id)
     }
     :report(pick, outcome) => if not @running.is_empty() {
       gone = @report(Int(pick) % @running.size, outcome)
@@ -97,7 +100,7 @@ fn Trial.make(edit self, call: Call) {
 
   for id in gone {
     @failed_while_detaching.swap_remove(id)
-    @stuck_in.swap_remove(id)
+    @forget_failures(id)
   }
 
   // Children are gone before their parents.
@@ -107,6 +110,11 @@ fn Trial.make(edit self, call: Call) {
 
   @check_statuses()
   @check_rules()
+}
+
+fn Trial.forget_failures(edit self, id: Id) {
+  @stuck_in.swap_remove(id)
+  @barred_from.swap_remove(id)
 }
 
 // The tree has to refuse a call just when the model does, and then stay as it was.
@@ -139,9 +147,16 @@ fn Trial.start_steps(edit self) {
     if @target_height(id) >= @height_of(stage) { @stuck_in.swap_remove(id) }
   }
 
+  for id, stage in copy @barred_from {
+    if @model.components[id].desired < @height_of(stage) { @barred_from.swap_remove(id) }
+  }
+
   steps = @tree.next_steps()
   for step in steps {
-    if step.direction == :exit { expect not @leaves_for_nothing(step) }
+    match step.direction {
+      :enter => expect @barred_from.get(step.component) != step.stage
+      :exit => expect not @leaves_for_nothing(step)
+    }
   }
 
   expect steps.map(step => @action_of(step)) == @model.next_steps()
@@ -205,7 +220,10 @@ fn Trial.report(edit self, index: Int, outcome: Outcome) -> List<Id> {
     }
   } else {
     if @tree.status(step.component).is_detaching { @failed_while_detaching.add(step.component) }
-    if step.direction == :exit { @stuck_in[step.component] = step.stage }
+    match step.direction {
+      :enter => @barred_from[step.component] = step.stage
+      :exit => @stuck_in[step.component] = step.stage
+    }
   }
 
   @tree.report(step, outcome)
