@@ -32,6 +32,8 @@
 13. A new declaration applies to the existing members, with no wish restated.
 14. Once steps have been asked for while a component was meant to stay in a stage, no earlier failed
     exit from that stage holds anything up.
+15. After a failed entry, a component isn't handed that entry again unless it's retried, or steps
+    are asked for while its own wish is below the stage that it last failed to enter.
 
 ## Other rules
 - The steps of one batch are in the order that their components were attached.
@@ -52,6 +54,8 @@
   detached meanwhile, the component and all that's inside it come down, and then climb again.
 - Setting a desired level doesn't retry a failed step, so a caller that restates its wishes can't
   fall into a loop of failures.
+- A detach doesn't change a component's desired level, so an entry that fails after the detach began
+  stays in its status. It holds nothing up.
 - A component keeps its group, and its place in the order of asking, when it moves.
 - A holder only moves once its group has no holder under the new parent, and no sibling that
   competes there is ahead of it in the order of asking. One that no longer wants an exclusive stage

@@ -52,7 +52,7 @@ or `:off` for below the first stage, which is where a component starts.
 | `detach(id)` | Brings it and all that's inside it off the ladder, and then forgets them. |
 | `next_steps()` | Returns the steps to begin now. Call it after each change or report. |
 | `report(step, outcome)` | Says that a step has `:completed` or `:failed`. Report each once, in any order, to the tree that it came from. |
-| `retry(id)` | Lets a failed step be handed out again. |
+| `retry(id)` | Lets its failed steps be handed out again. |
 | `has(id)`, `level(id)`, `status(id)` | Say where it is, where it's heading, and which step is running or has failed. |
 | `holder(parent, group)` | Says which child of a parent, or with none which root, is in the group's exclusive stages. |
 
@@ -82,20 +82,27 @@ A call that makes no sense fails with a `Refusal`, and changes nothing.
   inside the winner isn't waited for. Meanwhile a holder that had begun to step down climbs back, no
   third sibling enters, and the winner's target is the level that it will reach after the switch.
   The holder's own wish, cap, parent or detach still lowers it at once.
-- **Failures.** A failed step leaves its component where it was, until you call `retry`, it takes a
-  step the other way, or its detach begins. A failed exit therefore holds up its parent and its
-  exclusive siblings. To abandon such a component, retry it and report its exits as completed.
-  `next_steps` also forgets a failed exit if the component's target, for whatever reason, is no
-  longer below that stage.
+- **Failures.** A failed step leaves its component where it was, and isn't handed out again until
+  it's forgotten. `retry`, or the start of its detach, forgets a component's failures at once.
+  Otherwise only `next_steps` does, so restating a wish retries nothing, and nor does a change
+  that's undone before you next ask for steps.
+  - A failed *exit* holds up the component's parent and its exclusive siblings. `next_steps` forgets
+    it if the component's target, for whatever reason, is no longer below that stage. To abandon
+    such a component, retry it and report its exits as completed.
+  - After a failed *entry*, the component can come down and climb again, but stays below that stage.
+    `next_steps` forgets it if the component's own desired level no longer reaches that stage, and
+    never because of a cap, a parent or a sibling.
+  - If an entry into a lower stage fails meanwhile, it replaces the first. If an exit fails
+    meanwhile, both are remembered, and `status` gives the exit while that lasts.
 - **Moves.** A move happens as soon as there's room under the new parent. Until then
   `status(id).is_moving` is true, and the component heads no higher than both parents allow. So to
   keep it running, let the move finish before you lower or detach the old parent. An exclusive one
   competes under its new parent at once, and under the old one only while it's the holder there.
   Otherwise its old siblings ignore it, and it stops below the exclusive stages until it has moved.
 - **Detaching.** `detach` and `report` return the ids that are gone, so that you can free what you
-  keep for them. A detach forgets the failed step of each component that it begins to detach, as
+  keep for them. A detach forgets the failed steps of each component that it begins to detach, as
   `retry` would, but an exit that fails after that holds it up until you retry. A component that was
-  already being detached keeps its failed step, and so does one that's moving out.
+  already being detached keeps its failed steps, and so does one that's moving out.
 - **Comparing.** `==` works on a `Step` and on a `Status`. Copies of one step are equal, and two
   steps that a tree handed out separately never are, even if one is a retry of the other. So
   `tree.status(id).running == step` says whether the step that you hold is the one that's running.

@@ -10,7 +10,7 @@ pub module
 must terminate
 
 import ./src/names { Names }
-import ./src/planner { Facts, Planner }
+import ./src/planner { Facts, Failures, Planner }
 import ./src/positions { Group, Height, Seat, Serial }
 
 // A component at a stage is in every stage below it too. One that's off is in none.
@@ -45,7 +45,8 @@ pub data Status<Id, Stage> {
   // The level that it's heading for, given all that holds it down.
   target: Level<Stage>,
   running: Step<Id, Stage>?,
-  // A step that failed, and won't be handed out again until it's retried.
+  // A step that failed, and won't be handed out again until it's retried or forgotten. If both an
+  // entry and an exit have failed, this is the exit.
   failed: Step<Id, Stage>?,
 }
 
@@ -234,7 +235,7 @@ pub fn Tree.move(edit self, id: Id, parent: Id?) fails Refusal {
 // Brings a component and everything inside it down and off the ladder, and then forgets them. This
 // can't be undone, so for a component that may come back, set its desired level to off instead.
 //
-// Each component that it begins to detach has its failed step forgotten, as by retry.
+// Each component that it begins to detach has its failed steps forgotten, as by retry.
 //
 // Returns the components that are gone at once, children first. The rest are returned by report.
 pub fn Tree.detach(edit self, id: Id) -> ignorable List<Id> fails Refusal {
@@ -256,7 +257,7 @@ pub fn Tree.detach(edit self, id: Id) -> ignorable List<Id> fails Refusal {
   claim every other: Id {
     if (old self).facts(other) is some(before) and @facts(other) is some(after) {
       after.failed
-        == if after.is_detaching and not before.is_detaching { none } else { before.failed }
+        == if after.is_detaching and not before.is_detaching { Failures {} } else { before.failed }
     }
   }
 
@@ -275,7 +276,8 @@ pub fn Tree.detach(edit self, id: Id) -> ignorable List<Id> fails Refusal {
 // Returns the steps to perform now, which count as running from here on and aren't returned again.
 // None of them depends on another. Call this again after each change or report.
 //
-// It first forgets each failed exit whose component's target is no longer below that stage.
+// It first forgets each failed exit whose component's target is no longer below that stage, and
+// each failed entry whose component's own desired level no longer reaches that stage.
 pub fn Tree.next_steps(edit self) -> List<Step<Id, Stage>> {
   // Each step names the component, direction and stage that were begun, and is that component's
   // only one.
@@ -322,9 +324,9 @@ pub fn Tree.next_steps(edit self) -> List<Step<Id, Stage>> {
 }
 
 // Reports how a step ended. One that failed leaves its component where it was, and isn't handed
-// out again until you call retry, next_steps forgets it, or the component takes a step the other
-// way or begins to be detached. After a failed exit the component is still in that stage, so
-// whatever needs it out of the way waits.
+// out again until you call retry, next_steps forgets it, or the component begins to be detached.
+// After a failed entry the component can come down and climb again, but stays below that stage.
+// After a failed exit it's still in that stage, so whatever needs it out of the way waits.
 //
 // Returns the detached components that are gone now, children first. Their ids can be used again.
 pub fn Tree.report(edit self, step: Step<Id, Stage>, outcome: Outcome) -> ignorable List<Id>
@@ -344,7 +346,11 @@ pub fn Tree.report(edit self, step: Step<Id, Stage>, outcome: Outcome) -> ignora
       none => before.is_detaching and before.height + change == 0
       some(after) => after.height == before.height + change
         and after.running is none
-        and after.failed == (if outcome == :failed { step.planned } else { none })
+        and after.failed == match (outcome, step.direction) {
+          (:completed, _) => before.failed
+          (:failed, :enter) => Failures { entry: step.planned, exit: before.failed.exit }
+          (:failed, :exit) => Failures { entry: before.failed.entry, exit: step.planned }
+        }
         and after.has_same_wishes(before)
     }
   }
@@ -354,14 +360,15 @@ pub fn Tree.report(edit self, step: Step<Id, Stage>, outcome: Outcome) -> ignora
   @names.forget(@planner.take_removed())
 }
 
-// Forgets a component's failed step, if it has one, so that it's handed out again if it's wanted.
+// Forgets a component's failed entry and failed exit, so that each is handed out again if it's
+// wanted.
 pub fn Tree.retry(edit self, id: Id) fails Refusal {
   claim succeeds == (old self).has(id)
   claim if fails { identical(self, old self) }
   claim if succeeds {
     @changed_only(id, old self)
       and (old self).facts(id) is some(before)
-      and @facts(id) == Facts { ..before, failed: none }
+      and @facts(id) == Facts { ..before, failed: Failures {} }
   }
 
   @planner.retry(@serial_of(id))
@@ -405,7 +412,7 @@ pub fn Tree.status(self, id: Id) -> Status<Id, Stage> fails Refusal {
     level: @level_at(position.height),
     target: @level_at(plan.target),
     running: plan.running.map(step => @named_step(step)),
-    failed: plan.failed.map(step => @named_step(step)),
+    failed: (plan.failed.exit else plan.failed.entry).map(step => @named_step(step)),
   }
 }
 
@@ -482,7 +489,7 @@ fn Tree.named_step(self, planned: planner.Step) -> Step<Id, Stage> {
 // All that the caller has said of a component, and where its steps have brought it.
 spec fn Tree.facts(self, id: Id) -> Facts? { @planner.facts(try @names.serials.get(id)) }
 
-// The same, without a failed step that asking for steps would now forget.
+// The same, without the failed steps that asking for steps would now forget.
 spec fn Tree.standing_facts(self, id: Id) -> Facts? {
   @planner.standing_facts(try @names.serials.get(id))
 }

@@ -14,6 +14,16 @@ import ./positions { Direction, Group, Height, Outcome, Position, Positions, Sea
 // The number tells this step from any other attempt at the same rung.
 pub data Step { number: Int, serial: Serial, direction: Direction, height: Height }
 
+// A component's last failed step in each direction, until it's forgotten.
+pub data Failures { entry: Step? = none, exit: Step? = none }
+
+pub fn Failures.including(self, step: Step) -> Failures {
+  match step.direction {
+    :enter => Failures { ..self, entry: step }
+    :exit => Failures { ..self, exit: step }
+  }
+}
+
 // A move that's waiting for room under its new parent. With none, the component becomes a root.
 pub data Move { to: Serial? }
 
@@ -24,8 +34,7 @@ pub data Plan {
   cap: Height,
   target: Height = 0,
   running: Step? = none,
-  // The last step to end, if it failed and hasn't been forgotten.
-  failed: Step? = none,
+  failed: Failures = Failures {},
   move: Move? = none,
   is_detaching: Bool = false,
   // Its children, and the components that are moving to it.
@@ -33,24 +42,22 @@ pub data Plan {
 }
 
 // A change to a plan.
-type Revision = wish(Height, Rank) | cap(Height) | failure(Step?)
+type Revision = wish(Height, Rank) | cap(Height) | failures(Failures)
 
 // How high a component would go if no other were in its way.
 fn Plan.own_limit(self) -> Height {
-  proved require if @failed is some(step) { step.height > 0 }
+  proved require if @failed.entry is some(step) { step.height > 0 }
 
   if @is_detaching { return 0 }
   wished = min(@desired, @cap)
-  if @failed is some(step) and step.direction == :enter {
-    min(wished, step.height - 1)
-  } else {
-    wished
-  }
+  if @failed.entry is some(step) { min(wished, step.height - 1) } else { wished }
 }
 
-// Forgets a failed exit from a stage that the component is now meant to stay in.
-fn Plan.forget_lapsed_failure(edit self) {
-  if @failed is some(step) and step.direction == :exit and @target >= step.height { @failed = none }
+// Forgets a failed entry into a stage that the component no longer wishes for, and a failed exit
+// from one that it's now meant to stay in. Neither changes its own limit, so no target changes.
+fn Plan.forget_lapsed_failures(edit self) {
+  if @failed.entry is some(step) and @desired < step.height { @failed.entry = none }
+  if @failed.exit is some(step) and @target >= step.height { @failed.exit = none }
 }
 
 pub type Planner {
@@ -84,9 +91,7 @@ pub type Planner {
         step.serial == serial and step.height == position.highest()
       }
   }
-  claim every serial, plan in @plans {
-    if plan.failed is some(step) { step.serial == serial and 1 <= step.height <= @positions.top }
-  }
+  claim every serial, plan in @plans { plan.failed.are_steps_of(serial, @positions.top) }
   claim every _, plan in @plans {
     plan.desired <= @positions.top and plan.target <= @positions.top
   }
@@ -212,9 +217,9 @@ pub fn Planner.retry(edit self, serial: Serial) {
   proved require @is_settled() and @plans.has(serial)
   claim @is_settled() and @changed_only(serial, old self)
   claim (old self).facts(serial) is some(before)
-    and @facts(serial) == Facts { ..before, failed: none }
+    and @facts(serial) == Facts { ..before, failed: Failures {} }
 
-  @revise(serial, :failure(none))
+  @revise(serial, :failures(Failures {}))
 }
 
 // A component and all that it's inside, counting both parents of any that's moving.
@@ -384,7 +389,7 @@ fn Planner.mark_detaching(edit self, serial: Serial) {
       and plan.target == before.target
       and if other == serial {
         plan.move is none
-          and plan.has_same_state(Plan { ..before, is_detaching: true, failed: none })
+          and plan.has_same_state(Plan { ..before, is_detaching: true, failed: Failures {} })
       } else {
         plan.move == before.move and plan.has_same_state(before)
       }
@@ -395,7 +400,7 @@ fn Planner.mark_detaching(edit self, serial: Serial) {
   @cancel_move(serial)
   @withdraw(serial)
   @plans[serial].is_detaching = true
-  @plans[serial].failed = none
+  @plans[serial].failed = Failures {}
   @stale.push_back(serial)
 }
 
@@ -408,7 +413,7 @@ pub fn Planner.next_steps(edit self) -> List<Step> {
   proved require @is_settled()
   claim @is_settled() and @only_began(result, old self)
 
-  for serial in @maybe_ready { @plans[serial].forget_lapsed_failure() }
+  for serial in @maybe_ready { @plans[serial].forget_lapsed_failures() }
 
   // Clearing the set would keep its memory, and make each later call pay for the largest batch.
   serials = replace(edit @maybe_ready, Set()).keys().sorted()
@@ -436,7 +441,7 @@ fn Planner.start_step(edit self, serial: Serial) -> Step? {
   if height == target { return none }
 
   direction: Direction = if height < target { :enter } else { :exit }
-  if @plans[serial].failed?.direction == direction { return none }
+  if direction == :exit and @plans[serial].failed.exit is not none { return none }
   if not @positions.begin(serial, direction) { return none }
 
   @step_count += 1
@@ -463,7 +468,8 @@ pub fn Planner.finish(edit self, step: Step, outcome: Outcome) {
     none => before.is_detaching and height == 0
     some(after) => after.height == height
       and after.running is none
-      and after.failed == (if outcome == :failed { step } else { none })
+      and after.failed
+        == (if outcome == :failed { before.failed.including(step) } else { before.failed })
       and after.has_same_wishes(before)
   }
 
@@ -481,7 +487,8 @@ pub fn Planner.finish(edit self, step: Step, outcome: Outcome) {
     @stale.push_back(parent)
   }
 
-  @revise(serial, :failure(if outcome == :failed { step } else { none }))
+  failed = @plans[serial].failed
+  @revise(serial, :failures(if outcome == :failed { failed.including(step) } else { failed }))
 }
 
 // Changes a component's plan, which may bring it into the contest for its seat or take it out.
@@ -489,9 +496,7 @@ fn Planner.revise(edit self, serial: Serial, revision: Revision) {
   proved require @plans.has(serial) and @detaches_whole_subtrees()
   proved require every other, plan in @plans { other == serial or @is_at_rest(other, plan) }
   proved require if revision is :wish(desired, _) { desired <= @positions.top }
-  proved require if revision is :failure(some(step)) {
-    step.serial == serial and 1 <= step.height <= @positions.top
-  }
+  proved require if revision is :failures(failed) { failed.are_steps_of(serial, @positions.top) }
 
   claim @is_settled() and @changed_only(serial, old self) and @knows(serial)
   claim if @plans.has(serial) {
@@ -508,7 +513,7 @@ fn Planner.revise(edit self, serial: Serial, revision: Revision) {
       plan.rank = rank
     }
     :cap(cap) => plan.cap = cap
-    :failure(failed) => plan.failed = failed
+    :failures(failed) => plan.failed = failed
   }
 
   @contend(serial)

@@ -14,7 +14,7 @@ pub data Facts {
   is_detaching: Bool = false,
   height: Height = 0,
   running: Step? = none,
-  failed: Step? = none,
+  failed: Failures = Failures {},
 }
 
 pub spec fn Planner.facts(self, serial: Serial) -> Facts? {
@@ -32,13 +32,20 @@ pub spec fn Planner.facts(self, serial: Serial) -> Facts? {
   }
 }
 
-// What asking for steps leaves of a component's facts, before any step begins. A failed exit stands
-// while the target is below its stage.
+// What asking for steps leaves of a component's facts, before any step begins. A failed entry
+// stands while the component's own wish reaches its stage, and a failed exit while the target is
+// below its stage.
 pub spec fn Planner.standing_facts(self, serial: Serial) -> Facts? {
   facts = try @facts(serial)
   plan = try @plans.get(serial)
-  stands = facts.failed is some(step) and (step.direction == :enter or plan.target < step.height)
-  Facts { ..facts, failed: if stands { facts.failed } else { none } }
+  entry = if facts.failed.entry is some(step) and step.height <= facts.desired {
+    step
+  } else {
+    none
+  }
+
+  exit = if facts.failed.exit is some(step) and plan.target < step.height { step } else { none }
+  Facts { ..facts, failed: Failures { entry, exit } }
 }
 
 // Whether a component is attached, or has been removed but not yet returned by take_removed.
@@ -70,7 +77,7 @@ spec fn Facts.revised(self, revision: Revision) -> Facts {
   match revision {
     :wish(desired, _) => Facts { ..self, desired }
     :cap(cap) => Facts { ..self, cap }
-    :failure(failed) => Facts { ..self, failed }
+    :failures(failed) => Facts { ..self, failed }
   }
 }
 
@@ -113,8 +120,8 @@ pub spec fn Planner.only_began(self, steps: [Step], before: Planner) -> Bool {
 }
 
 // Whether nothing has happened since, except to a component and what's inside it. Those keep their
-// heights and their running steps, and are only gone if they were off the ladder. They only keep a
-// failed step if they were being detached already.
+// heights and their running steps, and are only gone if they were off the ladder. They only keep
+// failed steps if they were being detached already.
 pub spec fn Planner.only_detached(self, root: Serial, before: Planner) -> Bool {
   @positions.top == before.positions.top
     and (every serial: Serial { @knows(serial) == before.knows(serial) })
@@ -127,7 +134,7 @@ pub spec fn Planner.only_detached(self, root: Serial, before: Planner) -> Bool {
             none => earlier.height == 0 and earlier.running is none
             some(now) => now.height == earlier.height
               and now.running == earlier.running
-              and now.failed == if earlier.is_detaching { earlier.failed } else { none }
+              and now.failed == if earlier.is_detaching { earlier.failed } else { Failures {} }
           })
     }
 }
@@ -141,6 +148,11 @@ spec fn Planner.goes_with(self, root: Serial, serial: Serial, before: Planner) -
 }
 
 // What holds between calls.
+
+spec fn Failures.are_steps_of(self, serial: Serial, top: Top) -> Bool {
+  (if @entry is some(step) { step.serial == serial and 1 <= step.height <= top })
+    and (if @exit is some(step) { step.serial == serial and 1 <= step.height <= top })
+}
 
 pub spec fn Planner.is_settled(self) -> Bool {
   @detaches_whole_subtrees() and every serial, plan in @plans { @is_at_rest(serial, plan) }

@@ -29,7 +29,7 @@ test "a failed exit keeps the parent up until it's retried" {
   expect run(edit tree) == ["panel exit active", "window exit active"]
 }
 
-test "a failure is forgotten once the component has gone the other way" {
+test "a component climbs again after a failed entry, but stays below that stage" {
   var tree = active_window()
   tree.set_desired("panel", :at(:visible))
   _ = run(edit tree)
@@ -39,7 +39,8 @@ test "a failure is forgotten once the component has gone the other way" {
   tree.set_cap("panel", :at(:created))
   expect run(edit tree) == ["panel exit visible"]
   tree.remove_cap("panel")
-  expect run(edit tree) == ["panel enter visible", "panel enter active"]
+  expect run(edit tree) == ["panel enter visible"]
+  expect failure_of(tree, "panel") == "panel enter active"
 }
 
 test "a step that has failed can't be reported as completed" {

@@ -15,7 +15,8 @@ pub data Component {
   desired: Int = 0,
   cap: Int? = none,
   running: Action? = none,
-  failed: Action? = none,
+  failed_entry: Action? = none,
+  failed_exit: Action? = none,
   is_detaching: Bool = false,
 }
 
@@ -69,9 +70,8 @@ pub fn Model.detach(edit self, id: Id) fails Refusal {
   @check_staying(id)
   for inner in @components.keys().filter(other => @will_be_within(other, id)) {
     edit component = @components[inner]
-    if not component.is_detaching { component.failed = none }
+    if not component.is_detaching { component.forget_failures() }
     component.is_detaching = true
-    component.desired = 0
     component.destination = component.parent
   }
 }
@@ -90,10 +90,11 @@ pub fn Model.settle(edit self) {
 
 pub fn Model.next_steps(edit self) -> List<Action> {
   for id in @components.keys() {
-    if @components[id].failed is some(action)
-        and action.direction == :exit
-        and @target(id) >= action.stage {
-      @components[id].failed = none
+    target = @target(id)
+    edit component = @components[id]
+    if component.failed_exit is some(exit) and target >= exit.stage { component.failed_exit = none }
+    if component.failed_entry is some(entry) and component.desired < entry.stage {
+      component.failed_entry = none
     }
   }
 
@@ -106,17 +107,20 @@ pub fn Model.report(edit self, action: Action, outcome: Outcome) {
   edit component = @components[action.id]
   component.running = none
   match outcome {
-    :failed => component.failed = action
-    :completed => {
-      component.failed = none
-      component.level += if action.direction == :enter { 1 } else { -1 }
-    }
+    :failed if action.direction == :enter => component.failed_entry = action
+    :failed => component.failed_exit = action
+    :completed => component.level += if action.direction == :enter { 1 } else { -1 }
   }
 }
 
 pub fn Model.retry(edit self, id: Id) fails Refusal {
   @check_component(id)
-  @components[id].failed = none
+  @components[id].forget_failures()
+}
+
+fn Component.forget_failures(edit self) {
+  @failed_entry = none
+  @failed_exit = none
 }
 
 pub fn Model.holder(self, parent: Id?, group: Text) -> Id? {
@@ -198,9 +202,9 @@ fn Model.wished_later(self, id: Id, other: Id) -> Bool {
 fn Component.parents(self) -> List<Id?> { [@parent, @destination] }
 
 fn Component.would_reach(self) -> Int {
-  var level = @desired
+  var level = if @is_detaching { 0 } else { @desired }
   if @cap is some(cap) { level = min(level, cap) }
-  if @failed?.direction == :enter { level = min(level, @level) }
+  if @failed_entry is some(entry) { level = min(level, entry.stage - 1) }
   level
 }
 
@@ -267,7 +271,7 @@ fn Model.next_action(self, id: Id) -> Action? {
     return Action { id, direction: :enter, stage: level + 1 }
   }
 
-  if component.failed?.direction == :exit { return none }
+  if component.failed_exit is not none { return none }
   is_needed = @components.any((_, child) => child.parent == id and child.touches(level))
   if level > @target(id) and not is_needed { return Action { id, direction: :exit, stage: level } }
   none

@@ -238,7 +238,8 @@ fn Trial.check_statuses(self) {
     expect status.is_moving == (component.destination != component.parent)
     expect status.is_detaching == component.is_detaching
     expect status.running.map(step => @action_of(step)) == component.running
-    expect status.failed.map(step => @action_of(step)) == component.failed
+    expect status.failed.map(step => @action_of(step))
+      == (component.failed_exit else component.failed_entry)
     if component.group is some(group) {
       expect @tree.holder(component.parent, group) == @model.holder(component.parent, group)
     }
@@ -308,15 +309,12 @@ fn Trial.has_reason_to_stop_short(self, id: Id, touched: Set<(Id, Stage)>) -> Bo
 
 fn Trial.wants_exclusive(self, id: Id) -> Bool { @own_limit(id) >= @model.first_exclusive(id) }
 
-// How high a component's wish, its cap and any failed entry let it go.
+// How high a component's wish, its cap, any failed entry and any detach let it go.
 fn Trial.own_limit(self, id: Id) -> Int {
   component = @model.components[id]
+  if component.is_detaching { return 0 }
   wished = min(component.desired, component.cap else @model.top)
-  if component.failed is some(action) and action.direction == :enter {
-    min(wished, action.stage - 1)
-  } else {
-    wished
-  }
+  if @barred_from.get(id) is some(stage) { min(wished, @height_of(stage) - 1) } else { wished }
 }
 
 // A move may only wait for a stage that the new parent lacks, or for exclusive stages that a
