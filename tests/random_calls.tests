@@ -526,6 +526,29 @@ fn move_tabs_around(
   trial.drain()
 }
 
+// Asking for steps forgets some failures, which mustn't let a run go round in circles.
+test "a run ends even if some steps fail every time" (top: Top, seed: u64) {
+  var rng = random.new(seed), trial = Trial(top, edit rng)
+  for group in Group.all { trial.make(random_declaration(edit rng, group, top)) }
+  for _ in 0..4 {
+    for _ in 0..100 { trial.make(random_call(edit rng, top)) }
+
+    var outcomes = Map<Action, Outcome>(), count = 0
+    trial.make(:next_steps)
+    while not trial.running.is_empty() {
+      index = rng.below(trial.running.size)
+      drawn: Outcome = if rng.below(4) == 0 { :failed } else { :completed }
+      outcome = outcomes.get_or_insert(trial.action_of(trial.running[index]), drawn)
+      trial.make(:report(u8(index), outcome))
+      trial.make(:next_steps)
+      count += 1
+      expect count < 1000
+    }
+  }
+
+  trial.drain()
+}
+
 // The two get the same calls, so their steps have the same numbers, and only the names can differ.
 test "a tree refuses the steps of one with another ladder" (top: Top, seed: u64) {
   var rng = random.new(seed), ours = Trial(top, edit rng), theirs = Trial(top, edit rng)
