@@ -10,6 +10,7 @@ type Scene = Tree<Int, Stage>
 
 data WrongCount { job: Text, expected: Int, performed: Int }
 data WrongHolder { expected: Int }
+data TooSlow { job: Text, took: Duration }
 
 // Completes steps until there are none left, and returns how many there were.
 fn run(edit scene: Scene) -> Int {
@@ -175,6 +176,34 @@ fn detach_after_failed_exits() -> Int {
   run(edit scene)
 }
 
+// Half of the window's rows have no wish, and half stay at created, so none of them may cost it any
+// time. One that then wakes up still follows it.
+fn flicker_over_idle_rows() -> Int {
+  var scene = Scene.new(Stage.all)
+  scene.attach(0)
+  scene.set_desired(0, :at(:active))
+  for id in 1..=size {
+    scene.attach(id, parent: 0)
+    if id % 2 == 0 { scene.set_desired(id, :at(:created)) }
+  }
+
+  _ = run(edit scene)
+  started = Clock.monotonic()
+  var count = 0
+  for turn in 0..1000 {
+    scene.set_desired(0, :at(if turn % 2 == 0 { :visible } else { :active }))
+    count += run(edit scene)
+  }
+
+  took = Clock.monotonic() - started
+  if took > 500ms { fail TooSlow { job: "1,000 steps over idle rows", took } }
+
+  scene.set_desired(1, :at(:active))
+  count += run(edit scene)
+  scene.set_desired(0, :at(:visible))
+  count + run(edit scene)
+}
+
 fn main() {
   measure("wide", 6 * size, () => raise_and_detach(scene_of(_ => 0)))
   measure("deep", 6 * size, () => raise_and_detach(scene_of(id => id - 1)))
@@ -190,4 +219,5 @@ fn main() {
   measure("merge", size - 1, () => merge_windows())
   measure("tear-offs", 2 * (size - 2), () => tear_off_tabs())
   measure("failed exits", 3 * size, () => detach_after_failed_exits())
+  measure("idle rows", 1000 + 3 + 2, () => flicker_over_idle_rows())
 }

@@ -101,3 +101,20 @@ test "unknown names are refused" {
   expect tree.set_desired("panel", :off) fails :unknown_component
   expect tree.set_desired("window", :at(:visible)) fails :unknown_stage
 }
+
+test "a child that was idle while its parent went up and down follows it once it has a wish" {
+  var tree = active_window()
+  for id in ["idle", "created"] { tree.attach(id, parent: "window") }
+  tree.set_desired("panel", :off)
+  tree.set_desired("created", :at(:created))
+  _ = run(edit tree)
+  tree.set_desired("window", :at(:visible))
+  expect run(edit tree) == ["window exit active"]
+  tree.set_desired("window", :at(:active))
+  expect run(edit tree) == ["window enter active"]
+
+  tree.set_desired("idle", :at(:active))
+  expect run(edit tree) == ["idle enter created", "idle enter visible", "idle enter active"]
+  tree.set_desired("window", :at(:visible))
+  expect run(edit tree) == ["idle exit active", "window exit active"]
+}
