@@ -107,11 +107,20 @@ A call that makes no sense fails with a `Refusal`, and changes nothing.
   steps that a tree handed out separately never are, even if one is a retry of the other. So
   `tree.status(id).running == step` says whether the step that you hold is the one that's running.
 
-A call visits only the components that it could affect, and a move also visits its new ancestors. In
-trees of 100,000 components, wide or deep, a step took 1 to 3 microseconds on average. But building
-a chain 10,000 deep by moves took 2 seconds, and that grows with the square of the depth, so give
-`attach` the parent where you can. A declaration visits each of the group's members, and for 100,000
-of them took 1 to 3 times as long as attaching them.
+## What a call visits
+- A change or a report visits its component, and at most that one's parents and a few of its rivals.
+  `next_steps` visits just the components that other calls have visited since it was last called.
+- When a component's target or level changes, so may those of its children, and of any that are
+  moving to it. Only those whose wish or level reaches the stages concerned are visited, and so on
+  downwards. So a window that goes between visible and active spends no time on rows that are off or
+  only created. It does visit every tab that wishes to be active, even one that's outbid.
+- A detach visits all that's inside the component.
+- A move also visits its new ancestors. Building a chain 10,000 deep by moves took 2 seconds, and
+  that grows with the square of the depth, so give `attach` the parent where you can.
+- A declaration visits each of the group's members, and for 100,000 of them took 1 to 3 times as
+  long as attaching them.
+
+In trees of 100,000 components, wide or deep, a step took 1 to 3 microseconds on average.
 
 ## What's proved, and what's tested
 These are proved of `Tree`, for any calls and any ladder. proved.stet has the first four, and

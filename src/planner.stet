@@ -8,6 +8,7 @@ must only panic explicitly
 part planner_terms
 
 import ./contenders { Bid, Contenders, Rank }
+import ./dependents { Dependents }
 import ./layers { Layers }
 import ./positions { Direction, Group, Height, Outcome, Position, Positions, Seat, Serial, Top }
 
@@ -38,7 +39,7 @@ pub data Plan {
   move: Move? = none,
   is_detaching: Bool = false,
   // Its children, and the components that are moving to it.
-  dependents: Set<Serial> = Set(),
+  dependents: Dependents = Dependents.new(),
 }
 
 // A change to a plan.
@@ -97,7 +98,9 @@ pub type Planner {
   }
   // A component's dependents are just its children and those that are moving to it.
   claim every serial, plan in @plans {
-    every dependent in plan.dependents { depends_on(@positions, @plans, dependent, serial) }
+    every dependent, _ in plan.dependents.reaches {
+      depends_on(@positions, @plans, dependent, serial)
+    }
   }
   claim every serial, position in @positions.all {
     if position.parent is some(above) {
@@ -111,7 +114,9 @@ pub type Planner {
   }
   // Those links never form a cycle.
   claim every serial, plan in @plans {
-    every dependent in plan.dependents { @layers.depth(serial) < @layers.depth(dependent) }
+    every dependent, _ in plan.dependents.reaches {
+      @layers.depth(serial) < @layers.depth(dependent)
+    }
   }
   // A move leads somewhere new, and a detach cancels it.
   claim every serial, plan in @plans {
@@ -192,7 +197,7 @@ pub fn Planner.attach(edit self, parent: Serial?, group: Text?) -> Serial {
   @layers.raise(proof_only(SpecSet.of(@plans.keys())))
   @positions.add(serial, parent, group)
   @plans[serial] = Plan { cap: @positions.top }
-  if parent is some(above) { @plans[above].dependents.add(serial) }
+  if parent is some(above) { @plans[above].dependents.put(serial, 0) }
   serial
 }
 
@@ -227,7 +232,7 @@ fn Planner.lineage(self, inner: Serial?) -> Set<Serial> {
   proved require if inner is some(serial) { @plans.has(serial) }
   claim if inner is some(serial) { result.has(serial) } else { result.is_empty() }
   claim every above, plan in @plans {
-    every serial in plan.dependents { result.has(above) or not result.has(serial) }
+    every serial, _ in plan.dependents.reaches { result.has(above) or not result.has(serial) }
   }
 
   claim terminates
@@ -239,7 +244,7 @@ fn Planner.lineage(self, inner: Serial?) -> Set<Serial> {
     invariant every waiting in pending { @plans.has(waiting) }
     invariant inner is some(first) and (seen.has(first) or pending.has(first))
     invariant every above, plan in @plans {
-      every below in plan.dependents {
+      every below, _ in plan.dependents.reaches {
         seen.has(above) or pending.has(above) or not seen.has(below)
       }
     }
@@ -279,7 +284,8 @@ pub fn Planner.move(edit self, serial: Serial, parent: Serial?) -> Bool {
   @withdraw(serial)
   if parent != @positions.all[serial].parent {
     @plans[serial].move = Move { to: parent }
-    if parent is some(above) { @plans[above].dependents.add(serial) }
+    reach = @reach_of(serial)
+    if parent is some(above) { @plans[above].dependents.put(serial, reach) }
   }
 
   @contend(serial)
@@ -365,11 +371,11 @@ fn Planner.bound_for(self, parent: Serial) -> List<Serial> {
   claim every serial in result { @facts(serial)?.destination == parent }
   claim every serial, _ in @plans { @facts(serial)?.destination != parent or result.has(serial) }
 
-  dependents = @plans[parent].dependents
+  dependents = @plans[parent].dependents.reaches
   var bound = List<Serial>()
-  for dependent in dependents {
+  for dependent, _ in dependents {
     invariant every serial in bound { @facts(serial)?.destination == parent }
-    invariant every serial in dependents {
+    invariant every serial, _ in dependents {
       _rest.has(serial) or @facts(serial)?.destination != parent or bound.has(serial)
     }
 
@@ -482,7 +488,7 @@ pub fn Planner.finish(edit self, step: Step, outcome: Outcome) {
 
   // Ending up on the step's rung lets children follow, and ending up below it lets the parent down.
   if @positions.all[serial].height == step.height {
-    @mark_dependents(serial)
+    @mark_dependents(serial, above: step.height - 1)
   } else if @positions.all[serial].parent is some(parent) {
     @stale.push_back(parent)
   }
@@ -516,10 +522,39 @@ fn Planner.revise(edit self, serial: Serial, revision: Revision) {
     :failures(failed) => plan.failed = failed
   }
 
+  @update_reach(serial)
   @contend(serial)
   prove (old self).facts(serial) is some(before) and @facts(serial) == before.revised(revision)
   prove every other, kept in @plans { other == serial or @is_at_rest(other, kept) }
   @reconsider(serial)
+}
+
+// The highest stage at which a component has to hear of a parent's changes. It never heads above
+// its own limit, but one that's moving also waits for room in every stage that it's still in.
+fn Planner.reach_of(self, serial: Serial) -> Height {
+  proved require @plans.has(serial)
+
+  plan = @plans[serial]
+  if plan.move is none { return plan.own_limit() }
+  max(plan.own_limit(), @positions.all[serial].highest())
+}
+
+// Tells a component's parents its reach. A detach or the end of a move can leave that too high
+// until its next revision, which is harmless.
+fn Planner.update_reach(edit self, serial: Serial) {
+  proved require @plans.has(serial)
+  claim identical(@positions, old @positions) and identical(@stale, old @stale)
+  claim every other: Serial { @plans.has(other) == (old @plans).has(other) }
+  claim every other, plan in @plans {
+    (old @plans).get(other) is some(before)
+      and plan.has_same_state(before)
+      and plan.target == before.target
+      and plan.move == before.move
+  }
+
+  reach = @reach_of(serial)
+  if @positions.all[serial].parent is some(above) { @plans[above].dependents.put(serial, reach) }
+  if @plans[serial].move?.to is some(above) { @plans[above].dependents.put(serial, reach) }
 }
 
 fn Planner.withdraw(edit self, serial: Serial) {
@@ -651,12 +686,16 @@ fn Planner.reconsider(edit self, changed: Serial) {
     @maybe_ready.add(serial)
     target = @target_of(serial)
     if target != @plans[serial].target {
+      lower = min(target, @plans[serial].target)
       @plans[serial].target = target
 
       // These steps keep the search short, which matters to importers (see slow/importer.sh).
       prove @detaches_whole_subtrees() and @follows(old self)
-      prove every dependent in @plans[serial].dependents.keys() { @layers.depth(dependent) > depth }
-      @mark_dependents(serial)
+      prove every dependent, _ in @plans[serial].dependents.reaches {
+        @layers.depth(dependent) > depth
+      }
+
+      @mark_dependents(serial, above: lower)
     }
   }
 
@@ -665,12 +704,13 @@ fn Planner.reconsider(edit self, changed: Serial) {
   }
 }
 
-fn Planner.mark_dependents(edit self, serial: Serial) {
+// Queues the dependents that could be affected by a change in the stages above a height.
+fn Planner.mark_dependents(edit self, serial: Serial, above: Height) {
   proved require @plans.has(serial)
   claim @has_same_components(old self)
-  claim @stale.items() == (old @stale).items() + @plans[serial].dependents.keys()
+  claim @stale.items() == (old @stale).items() + @plans[serial].dependents.reaching_above(above)
 
-  for dependent in @plans[serial].dependents { @stale.push_back(dependent) }
+  for dependent in @plans[serial].dependents.reaching_above(above) { @stale.push_back(dependent) }
 }
 
 // Only a seat's favorite can be waiting for it, and only its holder for the favorite, so no other
@@ -753,7 +793,7 @@ fn Planner.try_remove(edit self, serial: Serial) -> Bool {
   claim @detaches_whole_subtrees() and result == not @plans.has(serial)
   claim if result { @has_queued_the_outdated(none) } else { identical(self, old self) }
   claim if not result and @plans[serial].is_detaching {
-    @is_on_ladder(serial) or not @plans[serial].dependents.is_empty()
+    @is_on_ladder(serial) or not @plans[serial].dependents.reaches.is_empty()
   }
 
   claim @follows(old self)
@@ -779,5 +819,5 @@ fn Planner.try_remove(edit self, serial: Serial) -> Bool {
 fn unlink(edit plans: Map<Serial, Plan>, serial: Serial, parent: Serial?) {
   proved require if parent is some(above) { plans.has(above) }
 
-  if parent is some(above) { plans[above].dependents.swap_remove(serial) }
+  if parent is some(above) { plans[above].dependents.remove(serial) }
 }

@@ -50,11 +50,16 @@ test "a parent's change of level visits no child that's below the stages it cros
     })
 
     planner.set_desired(window, to)
+    expect not planner.maybe_ready.has_any(idle)
     loop {
-      expect not planner.maybe_ready.has_any(idle)
       steps = planner.next_steps()
       if steps.is_empty() { break }
       for step in steps { planner.finish(step, :completed) }
+
+      // A tab's own step visits the one rival that's next in line.
+      visited = planner.maybe_ready.intersection(idle)
+      expect visited.all(serial => planner.position(serial).group is not none)
+      expect visited.size <= steps.count(step => planner.position(step.serial).group is not none)
     }
 
     expect planner.position(window).height == to

@@ -218,3 +218,18 @@ test "a tab that's moving away gives the top back as soon as it has left it" {
   expect run(edit tree)
     == ["search exit active", "inbox enter active, search exit visible", "search exit created"]
 }
+
+test "a component that's entering a stage it no longer wishes for moves once there's room" {
+  var tree = active_window()
+  tree.attach("tray")
+  tree.attach("clock", parent: "window")
+  tree.set_desired("clock", :at(:created))
+  _ = only_step(edit tree, "clock enter created")
+  tree.set_desired("clock", :off)
+  tree.move("clock", "tray")
+  expect tree.status("clock").is_moving
+
+  tree.set_desired("tray", :at(:created))
+  tree.report(only_step(edit tree, "tray enter created"), :completed)
+  expect tree.status("clock").parent == "tray"
+}
