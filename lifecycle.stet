@@ -307,6 +307,15 @@ pub fn Tree.next_steps(edit self) -> List<Step<Id, Stage>> {
     }
   }
 
+  // While a failed entry is remembered, nothing enters that stage or any above it. While a failed
+  // exit is, the component is handed no exit.
+  claim every step in result {
+    @facts(step.component) is some(facts) and match step.direction {
+      :enter => if facts.failed.entry is some(failure) { facts.height + 1 < failure.height }
+      :exit => facts.failed.exit is none
+    }
+  }
+
   planned = @planner.next_steps()
   var steps = List<Step<Id, Stage>>()
   for done, step in planned {
@@ -395,6 +404,7 @@ pub fn Tree.status(self, id: Id) -> Status<Id, Stage> fails Refusal {
   claim if succeeds and @facts(id) is some(facts) {
     @is_level(facts.height, result.level)
       and result.is_detaching == facts.is_detaching
+      and result.failed?.planned == (facts.failed.exit else facts.failed.entry)
       and (result.is_moving or @is_named(facts.destination, result.parent))
       and match result.running {
         none => facts.running is none

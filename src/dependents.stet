@@ -11,7 +11,9 @@ pub type Dependents {
 }
   claim @by_reach.is_valid()
   claim every serial, reach in @reaches { reach == 0 or @by_reach.has((reach, serial)) }
-  claim every entry in @by_reach.entries() { @reaches.get(entry.key.1) == entry.key.0 }
+  claim every entry in @by_reach.entries() {
+    entry.key.0 > 0 and @reaches.get(entry.key.1) == entry.key.0
+  }
 
 pub fn Dependents.new() -> Dependents {
   claim result.reaches.is_empty()

@@ -54,6 +54,14 @@ fn Plan.own_limit(self) -> Height {
   if @failed.entry is some(step) { min(wished, step.height - 1) } else { wished }
 }
 
+// The highest stage at which a component has to hear of a parent's changes. It never heads above
+// its own limit, but one that's moving also waits for room in every stage that it's still in.
+fn Plan.reach(self, position: Position) -> Int {
+  proved require if @failed.entry is some(step) { step.height > 0 }
+
+  if @move is none { @own_limit() } else { max(@own_limit(), position.highest()) }
+}
+
 // Forgets a failed entry into a stage that the component no longer wishes for, and a failed exit
 // from one that it's now meant to stay in. Neither changes its own limit, so no target changes.
 fn Plan.forget_lapsed_failures(edit self) {
@@ -84,6 +92,7 @@ pub type Planner {
     every i in 0..j { @removed[i] != @removed[j] }
   }
   claim every serial in @maybe_ready { @plans.has(serial) }
+  claim every serial, plan in @plans { plan.failures_stand() or @maybe_ready.has(serial) }
   // A plan's running step is the one that was begun at its position.
   claim every serial, plan in @plans {
     @positions.all.get(serial) is some(position)
@@ -284,7 +293,7 @@ pub fn Planner.move(edit self, serial: Serial, parent: Serial?) -> Bool {
   @withdraw(serial)
   if parent != @positions.all[serial].parent {
     @plans[serial].move = Move { to: parent }
-    reach = @reach_of(serial)
+    reach = @plans[serial].reach(@positions.all[serial])
     if parent is some(above) { @plans[above].dependents.put(serial, reach) }
   }
 
@@ -419,13 +428,14 @@ pub fn Planner.next_steps(edit self) -> List<Step> {
   proved require @is_settled()
   claim @is_settled() and @only_began(result, old self)
 
-  for serial in @maybe_ready { @plans[serial].forget_lapsed_failures() }
+  @forget_lapsed_failures()
 
   // Clearing the set would keep its memory, and make each later call pay for the largest batch.
   serials = replace(edit @maybe_ready, Set()).keys().sorted()
   var steps = List<Step>()
   for serial in serials {
     invariant @is_settled() and @only_began(steps, old self)
+    invariant every _, plan in @plans { plan.failures_stand() }
 
     if @start_step(serial) is some(step) { steps.push(step) }
   }
@@ -433,9 +443,28 @@ pub fn Planner.next_steps(edit self) -> List<Step> {
   steps
 }
 
+fn Planner.forget_lapsed_failures(edit self) {
+  proved require @is_settled()
+  claim @is_settled() and @only_began([], old self)
+  claim every _, plan in @plans { plan.failures_stand() }
+
+  for serial in @maybe_ready {
+    invariant every other: Serial { @plans.has(other) == (old @plans).has(other) }
+    invariant every other, plan in @plans {
+      (old @plans).get(other) is some(before)
+        and identical(plan, Plan { ..before, failed: plan.failed })
+        and plan.failed == if _rest.has(other) { before.failed } else { before.standing_failures() }
+    }
+
+    @plans[serial].forget_lapsed_failures()
+  }
+}
+
 fn Planner.start_step(edit self, serial: Serial) -> Step? {
   proved require @is_settled() and @plans.has(serial)
+  proved require every _, plan in @plans { plan.failures_stand() }
   claim @is_settled() and @changed_only(serial, old self)
+  claim every _, plan in @plans { plan.failures_stand() }
   claim if result is some(step) {
     step.serial == serial and @began(step, old self)
   } else {
@@ -522,21 +551,12 @@ fn Planner.revise(edit self, serial: Serial, revision: Revision) {
     :failures(failed) => plan.failed = failed
   }
 
+  @maybe_ready.add(serial)
   @update_reach(serial)
   @contend(serial)
   prove (old self).facts(serial) is some(before) and @facts(serial) == before.revised(revision)
   prove every other, kept in @plans { other == serial or @is_at_rest(other, kept) }
   @reconsider(serial)
-}
-
-// The highest stage at which a component has to hear of a parent's changes. It never heads above
-// its own limit, but one that's moving also waits for room in every stage that it's still in.
-fn Planner.reach_of(self, serial: Serial) -> Height {
-  proved require @plans.has(serial)
-
-  plan = @plans[serial]
-  if plan.move is none { return plan.own_limit() }
-  max(plan.own_limit(), @positions.all[serial].highest())
 }
 
 // Tells a component's parents its reach. A detach or the end of a move can leave that too high
@@ -552,8 +572,9 @@ fn Planner.update_reach(edit self, serial: Serial) {
       and plan.move == before.move
   }
 
-  reach = @reach_of(serial)
-  if @positions.all[serial].parent is some(above) { @plans[above].dependents.put(serial, reach) }
+  position = @positions.all[serial]
+  reach = @plans[serial].reach(position)
+  if position.parent is some(above) { @plans[above].dependents.put(serial, reach) }
   if @plans[serial].move?.to is some(above) { @plans[above].dependents.put(serial, reach) }
 }
 

@@ -32,21 +32,23 @@ pub spec fn Planner.facts(self, serial: Serial) -> Facts? {
   }
 }
 
-// What asking for steps leaves of a component's facts, before any step begins. A failed entry
-// stands while the component's own wish reaches its stage, and a failed exit while the target is
-// below its stage.
+// What asking for steps leaves of a component's facts, before any step begins.
 pub spec fn Planner.standing_facts(self, serial: Serial) -> Facts? {
   facts = try @facts(serial)
   plan = try @plans.get(serial)
-  entry = if facts.failed.entry is some(step) and step.height <= facts.desired {
-    step
-  } else {
-    none
-  }
-
-  exit = if facts.failed.exit is some(step) and plan.target < step.height { step } else { none }
-  Facts { ..facts, failed: Failures { entry, exit } }
+  Facts { ..facts, failed: plan.standing_failures() }
 }
+
+// A failed entry stands while the component's own wish reaches its stage, and a failed exit while
+// the target is below its stage.
+spec fn Plan.standing_failures(self) -> Failures {
+  Failures {
+    entry: if @failed.entry is some(step) and step.height <= @desired { step } else { none },
+    exit: if @failed.exit is some(step) and @target < step.height { step } else { none },
+  }
+}
+
+spec fn Plan.failures_stand(self) -> Bool { @failed == @standing_failures() }
 
 // Whether a component is attached, or has been removed but not yet returned by take_removed.
 pub spec fn Planner.knows(self, serial: Serial) -> Bool {
@@ -100,7 +102,12 @@ pub spec fn Planner.began(self, step: Step, before: Planner) -> Bool {
     and idle.running is none
     and @facts(step.serial) == Facts { ..idle, running: step }
     and if step.direction == :enter {
-      step.height <= idle.desired and step.height <= idle.cap and not idle.is_detaching
+      step.height <= idle.desired
+        and step.height <= idle.cap
+        and not idle.is_detaching
+        and if idle.failed.entry is some(failure) { step.height < failure.height }
+    } else {
+      idle.failed.exit is none
     }
 }
 
@@ -165,7 +172,10 @@ spec fn Planner.is_at_rest(self, serial: Serial, plan: Plan) -> Bool {
 }
 
 spec fn Plan.respects_limits(self) -> Bool {
-  @target <= @desired and @target <= @cap and (@target == 0 or not @is_detaching)
+  @target <= @desired
+    and @target <= @cap
+    and (@target == 0 or not @is_detaching)
+    and if @failed.entry is some(step) { @target < step.height }
 }
 
 // Whatever is in a component that's being detached, or is moving to one, is being detached too.
