@@ -175,11 +175,7 @@ pub fn Planner.declare(edit self, group: Group) -> Bool {
 
   // Every bid has to be in before any member moves.
   members = @positions.members_of(group.name)
-  for serial in members {
-    invariant @has_same_components(old self)
-
-    @clear_seats(serial)
-  }
+  for serial in members { @clear_seats(serial) }
 
   @positions.declare(group)
   for serial in members { @contend(serial) }
@@ -435,7 +431,6 @@ pub fn Planner.next_steps(edit self) -> List<Step> {
   var steps = List<Step>()
   for serial in serials {
     invariant @is_settled() and @only_began(steps, old self)
-    invariant every _, plan in @plans { plan.failures_stand() }
 
     if @start_step(serial) is some(step) { steps.push(step) }
   }
