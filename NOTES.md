@@ -1,13 +1,7 @@
 # Notes
 
 ## Open questions
-- **What should a declaration do when two siblings are already in its exclusive stages?** Say inbox
-  and search are both visible, and pages is declared from visible. The ticket "Declare a group again
-  while it has members" would accept that and change no level, which breaks rule 4 at once. The
-  ticket doesn't lift rule 4, so just such a declaration is still refused, as `group_in_use`. To go
-  from a wide screen to a narrow one, first cap the other pages, as README.md shows. That destroys
-  no page. Should it be accepted instead? Then either rule 4 needs an exception while the extra
-  pages step down, or the declaration has to wait for them before it applies.
+None.
 
 ## Rules that must always hold
 1. A child is never at a higher stage than its parent, even halfway through a step or a move.
@@ -52,22 +46,18 @@
   while the winner gets ready, so nobody is in them until then.
 - A component that's waiting to move is held down by both parents. If the old one is lowered or
   detached meanwhile, the component and all that's inside it come down, and then climb again.
-- Setting a desired level doesn't retry a failed step, so a caller that restates its wishes can't
-  fall into a loop of failures.
 - A detach doesn't change a component's desired level, so an entry that fails after the detach began
   stays in its status. It holds nothing up.
 - A component keeps its group, and its place in the order of asking, when it moves.
 - A holder only moves once its group has no holder under the new parent, and no sibling that
   competes there is ahead of it in the order of asking. One that no longer wants an exclusive stage
   comes after all that do.
-- Waiting protects a component only under the parent where it's the holder, so one that's outbid
-  under its new parent comes down at once.
+- Waiting protects a component only under the parent where it's the holder.
 - Two siblings that are moving to the same parent compete there, so one can make the other step down
   while both are still waiting.
 - A second move replaces one that's waiting, and a move to the current parent cancels it. The
   component then competes there again, with the place that it had in the order of asking.
 - A move is refused as a cycle if the new parent is inside the component, or is still moving in or
   out of it.
-- A moving component is detached along with its new parent, and outlives its old one.
 - A component that's being detached takes no wish, cap, move, child or second detach, and its id
   can't be used again until it's gone. Its failed steps can still be retried.

@@ -48,7 +48,7 @@ or `:off` for below the first stage, which is where a component starts.
 | `attach(id, parent:, group:)` | Adds a component. Siblings in the same group are exclusive, and roots count as siblings. |
 | `set_desired(id, level)` | Sets where it's heading. A running step is never interrupted: the component turns round after it. |
 | `set_cap(id, level)`, `remove_cap(id)` | Holds it and all that's inside it down, without forgetting their wishes. |
-| `move(id, parent)` | Gives it another parent, or none, lowering it only as far as it has to. |
+| `move(id, parent)` | Gives it another parent, or none, lowering it first if there's no room for it there. |
 | `detach(id)` | Brings it and all that's inside it off the ladder, and then forgets them. |
 | `next_steps()` | Returns the steps to begin now. Call it after each change or report. |
 | `report(step, outcome)` | Says that a step has `:completed` or `:failed`. Report each once, in any order, to the tree that it came from. |
@@ -69,13 +69,21 @@ A call that makes no sense fails with a `Refusal`, and changes nothing.
   of the group are in the stages that it would make exclusive, counting one that's entering or
   leaving. So to go from several visible pages to one, cap all but one under each parent at created,
   perform the steps, declare the group from visible, and remove the caps. No page is destroyed, and
-  no wish has to be restated.
+  no wish has to be restated. That way round has its limits:
+  - It replaces your own caps, so set those again afterwards.
+  - A failed exit holds it up, under every parent, until that exit is retried and completed.
+  - Once the caps are gone, the last page to ask is the winner. That needn't be the one that you
+    left uncapped.
+  - A refusal also visits the group's members, so declare once the exits are all reported, and not
+    after each one.
 - **Holders and winners.** The sibling that's in any exclusive stage, counting one that's entering
   or leaving, is the *holder*, and another enters only after it has left them all. A sibling
   competes if its wish reaches an exclusive stage, unless its cap, a failed entry or a detach keeps
   it below them all. The last of those to ask is the *winner*, even if it asked for less than the
   top, and the others stop just below the exclusive stages. When the winner stops competing, the one
-  before it wins again.
+  before it wins again. But a holder whose entry fails above the first exclusive stage still
+  competes. So if pages is exclusive from visible, and the new page fails to become active, it stays
+  visible and the old one doesn't return.
 - **Waiting.** The holder normally steps down as soon as another wins. With `waits: true`, it
   carries on as if nobody else had asked until the winner is *ready*: that one has finished entering
   the stage just below the exclusive ones, if there is one, and hasn't begun to leave it. What's
@@ -99,6 +107,10 @@ A call that makes no sense fails with a `Refusal`, and changes nothing.
   keep it running, let the move finish before you lower or detach the old parent. An exclusive one
   competes under its new parent at once, and under the old one only while it's the holder there.
   Otherwise its old siblings ignore it, and it stops below the exclusive stages until it has moved.
+  - One that's outbid under its new parent comes down, even if the holder there is about to move
+    out. In a group that's exclusive from the first stage, that takes it off the ladder.
+  - One that's still waiting to move is detached along with its new parent, and outlives its old
+    one.
 - **Detaching.** `detach` and `report` return the ids that are gone, so that you can free what you
   keep for them. A detach forgets the failed steps of each component that it begins to detach, as
   `retry` would, but an exit that fails after that holds it up until you retry. A component that was
@@ -108,17 +120,18 @@ A call that makes no sense fails with a `Refusal`, and changes nothing.
   `tree.status(id).running == step` says whether the step that you hold is the one that's running.
 
 ## What a call visits
-- A change or a report visits its component, and at most that one's parents and a few of its rivals.
-  `next_steps` visits just the components that other calls have visited since it was last called.
-- When a component's target or level changes, so may those of its children, and of any that are
-  moving to it. Only those whose wish or level reaches the stages concerned are visited, and so on
-  downwards. So a window that goes between visible and active spends no time on rows that are off or
-  only created. It does visit every tab that wishes to be active, even one that's outbid.
+- A change or a report visits its component, that one's parents and a few of its rivals. It only
+  goes further from one whose target or level changes, or that moves or is forgotten. `next_steps`
+  visits just the components that other calls have visited since it was last called.
+- A change in a parent's target or level visits no child whose wish and level are both below the
+  stages concerned, and the same goes for components that are moving to it. So a window that goes
+  between visible and active spends no time on rows that are off or only created. It does visit
+  every tab that wishes to be active, even one that's outbid and takes no step.
 - A detach visits all that's inside the component.
 - A move also visits its new ancestors. Building a chain 10,000 deep by moves took 2 seconds, and
   that grows with the square of the depth, so give `attach` the parent where you can.
 - A declaration visits each of the group's members, and for 100,000 of them took 1 to 3 times as
-  long as attaching them.
+  long as attaching them. One that's refused visits them too.
 
 In trees of 100,000 components, wide or deep, a step took 1 to 3 microseconds on average.
 
@@ -143,8 +156,13 @@ leaving it. Its parent is the one that `status` gives, which is the old one whil
 - A component is only forgotten once it's been detached and is off the ladder, and the call that
   forgets it returns its id. A detach also takes what's inside the component, counting what's
   waiting to move in, but not what's waiting to move out.
-- `detach` forgets the failed step of each component that it begins to detach, and of no other that
-  remains.
+- While a failed entry is remembered, the component is handed no entry into that stage or any above
+  it. While a failed exit is, it's handed no exit. `status` gives the exit, or else the entry.
+- A failed step is remembered in place of any earlier one in the same direction. `retry` forgets
+  both of a component's failures, and `detach` those of each component that it begins to detach.
+  `next_steps` forgets each failed entry that its component's own wish no longer reaches, and each
+  failed exit whose component's target is no longer below it. Nothing else forgets the failure of a
+  component that remains.
 - A group is exclusive from the stage that it was last declared from, or else from the top, and no
   other call changes that. The rules above for siblings and for `holder` go by that stage, even for
   members that were attached before the declaration.
@@ -169,13 +187,14 @@ leaving it. Its parent is the one that `status` gives, which is the old one whil
 **Only tested:**
 - Each component's target, which sibling wins, all that waiting does, and when a move happens.
 - That those follow a new declaration, and that declaring a group as it stands changes nothing.
-- That a failed step isn't handed out again until it should be.
+- That a step is handed out again once its failure is forgotten.
+- What a call visits.
 - That two steps which were handed out separately are never equal. This is what stops a repeated
   report of an old step from ending a later attempt at the same stage.
 - That a move is only refused as a `cycle` if the new parent is the component itself, is inside it,
   or is still moving in or out of it. The proofs would allow any move to a parent to be refused.
 - Which `Refusal` a call gets, the order of steps and of gone ids, and what `status` says of a
-  waiting move or a failed step.
+  waiting move.
 
 Besides examples, the tests make random calls on up to seven components and six stages, with many
 steps running at once, and groups that are undeclared or keep being declared. They compare each
@@ -183,11 +202,15 @@ answer with a plain model, check the rules on the steps that come out, and check
 - a move only waits while something is in its way
 - nobody goes without an exclusive stage for a sibling that won't use one
 - in a group that waits, a holder that isn't moving never leaves for a sibling that isn't ready
-- a detach ends with no retry of a step that failed before it began.
+- a detach ends with no retry of a step that failed before it began
+- a failed exit holds nothing up once steps were asked for while its component was meant to stay
+- a failed entry only comes again after a retry, or after steps were asked for while the wish was
+  below it
+- a run ends even if some steps fail every time.
 
 **When you add the package,** `stet add` doesn't run its proofs, and so reports 1 call of `panic`, 7
 guards and 3 loops. The panic is the one in `sorted`, and three of the guards are those counters.
 The other four guards and the loops are proved here. Even so, a program that says `must terminate`
 or `must not panic` can't be released with this package, though `must only panic explicitly` is
 fine. Your first `stet prove` or `stet release` repeats some of the package's proofs for your own
-types, which takes about a minute. slow/importer.sh checks that they pass there.
+types, which takes a minute or two. slow/importer.sh checks that they pass there.

@@ -208,12 +208,13 @@ pub fn Tree.remove_cap(edit self, id: Id) fails Refusal {
 }
 
 // Moves a component, with everything inside it, to another parent, or with none makes it a root. It
-// keeps its desired level, its cap and its group, and comes down only as far as it has to.
+// keeps its desired level, its cap and its group. It comes down if the new parent is lower, or if
+// it's outbid there, even by a holder that's about to move out.
 //
 // The move happens as soon as there's room, which may be at once. Until then the component stays
 // with its old parent, and heads no higher than both parents allow. If it's exclusive and isn't in
 // an exclusive stage, it leaves those to its old siblings, and stops below them until it has moved.
-// A second move replaces the first.
+// A second move replaces the first, and a detach of the new parent takes it along.
 pub fn Tree.move(edit self, id: Id, parent: Id?) fails Refusal {
   claim if succeeds { (old self).is_staying(id) and (old self).can_hold(parent) }
   claim if (old self).is_staying(id) and (old self).can_hold(parent) {
