@@ -58,9 +58,9 @@ or `:off` for below the first stage, which is where a component starts.
 
 A call that makes no sense fails with a `Refusal`, and changes nothing.
 
-- **Groups.** A group's exclusive stages are just the top, unless you declare it. After
-  `tree.declare_group("pages", from: :visible)`, only one page at a time is visible under each
-  parent, and among roots.
+- **Groups.** A group's exclusive stages are just the top, and it doesn't wait, unless you declare
+  it otherwise. After `tree.declare_group("pages", from: :visible)`, only one page at a time is
+  visible under each parent, and among roots.
 - **Declaring again.** A declaration replaces any earlier one, and applies at once to the members
   that are attached, even those that are moving or being detached. They keep their levels, wishes,
   caps, running and failed steps, and places in the order of asking. Their targets follow from it,
@@ -84,12 +84,13 @@ A call that makes no sense fails with a `Refusal`, and changes nothing.
   before it wins again. But a holder whose entry fails above the first exclusive stage still
   competes. So if pages is exclusive from visible, and the new page fails to become active, it stays
   visible and the old one doesn't return.
-- **Waiting.** The holder normally steps down as soon as another wins. With `waits: true`, it
-  carries on as if nobody else had asked until the winner is *ready*: that one has finished entering
-  the stage just below the exclusive ones, if there is one, and hasn't begun to leave it. What's
-  inside the winner isn't waited for. Meanwhile a holder that had begun to step down climbs back, no
-  third sibling enters, and the winner's target is the level that it will reach after the switch.
-  The holder's own wish, cap, parent or detach still lowers it at once.
+- **Waiting.** The holder normally steps down as soon as another wins, and the winner climbs the
+  other stages meanwhile. With `waits: true`, it carries on as if nobody else had asked until the
+  winner is *ready*: that one has finished entering the stage just below the exclusive ones, if
+  there is one, and hasn't begun to leave it. What's inside the winner isn't waited for. Meanwhile a
+  holder that had begun to step down climbs back, no third sibling enters, and the winner's target
+  is the level that it will reach after the switch. The holder's own wish, cap, parent or detach
+  still lowers it at once.
 - **Failures.** A failed step leaves its component where it was, and isn't handed out again until
   it's forgotten. `retry`, or the start of its detach, forgets a component's failures at once.
   Otherwise only `next_steps` does, so restating a wish retries nothing, and nor does a change
@@ -103,10 +104,12 @@ A call that makes no sense fails with a `Refusal`, and changes nothing.
   - If an entry into a lower stage fails meanwhile, it replaces the first. If an exit fails
     meanwhile, both are remembered, and `status` gives the exit while that lasts.
 - **Moves.** A move happens as soon as there's room under the new parent. Until then
-  `status(id).is_moving` is true, and the component heads no higher than both parents allow. So to
-  keep it running, let the move finish before you lower or detach the old parent. An exclusive one
-  competes under its new parent at once, and under the old one only while it's the holder there.
-  Otherwise its old siblings ignore it, and it stops below the exclusive stages until it has moved.
+  `status(id).is_moving` is true, and the component heads no higher than both parents allow. If the
+  old one is lowered or detached meanwhile, the component and all that's inside it come down, and
+  then climb again. So to keep it running, let the move finish before you lower or detach the old
+  parent. An exclusive one competes under its new parent at once, and under the old one only while
+  it's the holder there. Otherwise its old siblings ignore it, and it stops below the exclusive
+  stages until it has moved.
   - One that's outbid under its new parent comes down, even if the holder there is about to move
     out. In a group that's exclusive from the first stage, that takes it off the ladder.
   - One that's still waiting to move is detached along with its new parent, and outlives its old
