@@ -19,3 +19,17 @@ test "a wish made under a cap waits for it to be raised" {
   tree.set_cap("panel", :at(:visible))
   expect run(edit tree) == ["panel enter created"]
 }
+
+test "a child whose cap is removed climbs as far as its parent, and follows it from there" {
+  var tree = active_window()
+  tree.attach("tray")
+  tree.set_cap("panel", :at(:created))
+  expect run(edit tree) == ["panel exit active", "panel exit visible"]
+  tree.set_desired("window", :at(:visible))
+  expect run(edit tree) == ["window exit active"]
+
+  tree.remove_cap("panel")
+  expect run(edit tree) == ["panel enter visible"]
+  tree.set_desired("window", :at(:active))
+  expect run(edit tree) == ["window enter active", "panel enter active"]
+}

@@ -1,4 +1,4 @@
-import ./screens { Screens, Stage, active_window, only_step, run, tabbed_window }
+import ./screens { Screens, Stage, active_window, describe, only_step, run, tabbed_window }
 
 test "a detached component leaves every stage, children first, and is then forgotten" {
   var tree = active_window()
@@ -45,6 +45,35 @@ test "a component that's being detached takes no more wishes or children" {
   expect tree.move("tray", "panel") fails :parent_detaching
   expect tree.attach("menu", parent: "panel") fails :parent_detaching
   expect tree.attach("panel") fails :already_attached
+}
+
+test "a component that's being detached takes no cap or second detach, but can be retried" {
+  var tree = active_window()
+  tree.attach("tray")
+  tree.detach("window")
+  expect tree.set_cap("panel", :at(:created)) fails :detaching
+  expect tree.remove_cap("panel") fails :detaching
+  for id in ["panel", "window"] { expect tree.detach(id) fails :detaching }
+  tree.retry("panel")
+  _ = only_step(edit tree, "panel exit active")
+}
+
+test "an id that's attached again is a new component, which comes last and takes no old report" {
+  var tree = active_window()
+  tree.attach("tray")
+  tree.attach("menu", parent: "window")
+  tree.set_desired("panel", :at(:created))
+  _ = run(edit tree)
+  tree.detach("panel")
+  exit = only_step(edit tree, "panel exit created")
+  expect tree.report(exit, :completed) == ["panel"]
+
+  tree.attach("panel", parent: "window")
+  for id in ["panel", "menu"] { tree.set_desired(id, :at(:created)) }
+  entries = tree.next_steps()
+  expect describe(entries) == "menu enter created, panel enter created"
+  expect tree.report(exit, :completed) fails :not_running
+  expect tree.status("panel").running == entries[1]
 }
 
 test "a moving component shares the fate of its new parent" {

@@ -1,4 +1,4 @@
-import ./screens { Screens, Stage, active_window, only_step, run, tabbed_window }
+import ./screens { Screens, Stage, active_window, failure_of, only_step, run, tabbed_window }
 
 test "a move to a parent that's high enough takes no steps" {
   var tree = tabbed_window()
@@ -41,6 +41,34 @@ test "moving back cancels a move that's waiting" {
   tree.move("panel", "window")
   tree.report(step, :completed)
   expect run(edit tree) == ["panel enter active"]
+}
+
+test "a second move replaces the first, whose parent can then be detached alone" {
+  var tree = active_window()
+  for id in ["tray", "dock"] { tree.attach(id) }
+  tree.set_desired("dock", :at(:visible))
+  _ = run(edit tree)
+
+  for parent in ["tray", "dock"] { tree.move("panel", parent) }
+  expect tree.detach("tray") == ["tray"]
+  expect run(edit tree) == ["panel exit active"]
+  expect tree.level("panel") == :at(:visible)
+  expect tree.status("panel").parent == "dock" and not tree.status("panel").is_moving
+}
+
+test "an exit that failed for a move that was then canceled doesn't stall the next move" {
+  var tree = active_window()
+  tree.attach("tray")
+  tree.move("panel", "tray")
+  tree.report(only_step(edit tree, "panel exit active"), :failed)
+  tree.move("panel", "window")
+  expect not tree.status("panel").is_moving and failure_of(tree, "panel") == "panel exit active"
+  expect tree.next_steps().is_empty()
+  expect failure_of(tree, "panel") is none
+
+  tree.move("panel", "tray")
+  expect run(edit tree) == ["panel exit active", "panel exit visible", "panel exit created"]
+  expect tree.level("panel") == :off and tree.status("panel").parent == "tray"
 }
 
 test "a component can follow the top from one tab to the next" {

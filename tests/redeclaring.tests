@@ -199,3 +199,20 @@ test "a holder counts under its old parent, even if the declaration would let it
   expect tree.status("inbox").is_moving
   expect tree.declare_group("pages", from: :visible) fails :group_in_use
 }
+
+test "once the caps are lifted, the last page to ask wins, even if it was the one that was capped" {
+  var tree = Screens.new(Stage.all)
+  tree.attach("window")
+  for id in ["inbox", "search"] { tree.attach(id, parent: "window", group: "pages") }
+  for id in ["window", "inbox"] { tree.set_desired(id, :at(:active)) }
+  tree.set_desired("search", :at(:visible))
+  _ = run(edit tree)
+  expect tree.declare_group("pages", from: :visible) fails :group_in_use
+
+  tree.set_cap("search", :at(:created))
+  expect run(edit tree) == ["search exit visible"]
+  tree.declare_group("pages", from: :visible)
+  tree.remove_cap("search")
+  expect run(edit tree) == ["inbox exit active", "inbox exit visible", "search enter visible"]
+  expect tree.level("inbox") == :at(:created) and tree.holder("window", "pages") == "search"
+}

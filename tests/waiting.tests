@@ -1,4 +1,4 @@
-import ./screens { Screens, only_step, paged_window, run }
+import ./screens { Screens, Stage, only_step, paged_window, run }
 
 test "a page stays active while the next one loads, and if the load fails" {
   var tree = paged_window(from: :visible, waits: true)
@@ -160,4 +160,28 @@ test "waiting protects a holder that's moving under its old parent" {
   tree.set_desired("search", :at(:active))
   tree.report(only_step(edit tree, "search enter created"), :completed)
   _ = only_step(edit tree, "inbox exit active")
+}
+
+test "a holder that's outbid under its new parent comes down, even for one that's moving out" {
+  var tree = Screens.new(Stage.all)
+  tree.declare_group("pages", from: :visible, waits: true)
+  for id in ["left", "right", "popup"] { tree.attach(id) }
+  tree.attach("inbox", parent: "left", group: "pages")
+  tree.attach("player", parent: "right", group: "pages")
+  for id in ["left", "right", "player", "inbox"] { tree.set_desired(id, :at(:active)) }
+  _ = run(edit tree)
+
+  tree.set_desired("popup", :at(:active))
+  tree.move("inbox", "popup")
+  tree.move("player", "left")
+  expect run(edit tree) == [
+    "popup enter created, player exit active",
+    "popup enter visible, player exit visible",
+    "popup enter active",
+    "player enter visible",
+    "player enter active",
+  ]
+
+  expect tree.level("inbox") == :at(:active) and tree.status("inbox").parent == "popup"
+  expect tree.level("player") == :at(:active) and tree.status("player").parent == "left"
 }
