@@ -1,4 +1,4 @@
-import ./screens { Screens, Stage, active_window, describe, only_step, run, tabbed_window }
+import ./screens { Screens, active_window, describe, only_step, run, tabbed_window }
 
 test "a detached component leaves every stage, children first, and is then forgotten" {
   var tree = active_window()
@@ -105,87 +105,78 @@ test "a canceled move leaves no tie to the parent that it was heading for" {
   expect tree.detach("tray") == ["tray"]
 }
 
-// An active window, and a player in it that's still active because it failed to become visible.
-fn window_with_a_failed_player() -> Screens {
-  var tree = window_with_a_player()
-  tree.set_desired("player", :at(:visible))
-  tree.report(only_step(edit tree, "player exit active"), :failed)
-  tree
-}
-
-fn window_with_a_player() -> Screens {
-  var tree = Screens.new(Stage.all)
-  tree.attach("window")
-  tree.attach("player", parent: "window")
-  for id in ["window", "player"] { tree.set_desired(id, :at(:active)) }
-  _ = run(edit tree)
+// An active window whose panel was set to visible, but is still active because its exit failed.
+fn window_with_a_stuck_panel() -> Screens {
+  var tree = active_window()
+  tree.set_desired("panel", :at(:visible))
+  tree.report(only_step(edit tree, "panel exit active"), :failed)
   tree
 }
 
 test "an exit that failed long ago doesn't stall a detach" {
-  var tree = window_with_a_failed_player()
-  tree.set_desired("player", :at(:active))
+  var tree = window_with_a_stuck_panel()
+  tree.set_desired("panel", :at(:active))
   expect run(edit tree).is_empty()
 
   tree.detach("window")
-  expect tree.status("player").failed is none
+  expect tree.status("panel").failed is none
   expect run(edit tree) == [
-    "player exit active",
-    "window exit active, player exit visible",
-    "window exit visible, player exit created",
+    "panel exit active",
+    "window exit active, panel exit visible",
+    "window exit visible, panel exit created",
     "window exit created",
   ]
 
-  expect not tree.has("window") and not tree.has("player")
+  expect not tree.has("window") and not tree.has("panel")
 }
 
 test "an exit that fails again during a detach waits to be retried" {
-  var tree = window_with_a_failed_player()
+  var tree = window_with_a_stuck_panel()
   tree.detach("window")
-  tree.report(only_step(edit tree, "player exit active"), :failed)
+  tree.report(only_step(edit tree, "panel exit active"), :failed)
   expect run(edit tree).is_empty()
 
-  tree.retry("player")
-  _ = only_step(edit tree, "player exit active")
+  tree.retry("panel")
+  _ = only_step(edit tree, "panel exit active")
 }
 
 test "a component that was already being detached keeps its failed step" {
-  var tree = window_with_a_player()
-  tree.detach("player")
-  tree.report(only_step(edit tree, "player exit active"), :failed)
+  var tree = active_window()
+  tree.detach("panel")
+  tree.report(only_step(edit tree, "panel exit active"), :failed)
   tree.detach("window")
   expect run(edit tree).is_empty()
 
-  tree.retry("player")
-  _ = only_step(edit tree, "player exit active")
+  tree.retry("panel")
+  _ = only_step(edit tree, "panel exit active")
 }
 
 test "an exit that began before a detach and fails after it waits to be retried" {
-  var tree = window_with_a_player()
-  tree.set_desired("player", :at(:visible))
-  step = only_step(edit tree, "player exit active")
+  var tree = active_window()
+  tree.set_desired("panel", :at(:visible))
+  step = only_step(edit tree, "panel exit active")
   tree.detach("window")
   tree.report(step, :failed)
   expect run(edit tree).is_empty()
 }
 
 test "a moving component's failed step is forgotten only if it's detached with its new parent" {
-  var tree = window_with_a_failed_player()
+  var tree = window_with_a_stuck_panel()
   tree.attach("tray")
-  tree.move("player", "tray")
+  tree.move("panel", "tray")
   tree.detach("window")
-  expect tree.status("player").failed is not none and run(edit tree).is_empty()
+  expect tree.status("panel").failed is not none and run(edit tree).is_empty()
 
   tree.detach("tray")
-  _ = only_step(edit tree, "player exit active")
+  _ = only_step(edit tree, "panel exit active")
 }
 
 test "a detach forgets a failed entry too" {
-  var tree = window_with_a_player()
-  tree.set_desired("player", :at(:visible))
+  var tree = active_window()
+  tree.set_desired("panel", :at(:visible))
   _ = run(edit tree)
-  tree.set_desired("player", :at(:active))
-  tree.report(only_step(edit tree, "player enter active"), :failed)
-  tree.detach("player")
-  expect tree.status("player").failed is none
+  tree.set_desired("panel", :at(:active))
+  tree.report(only_step(edit tree, "panel enter active"), :failed)
+  tree.detach("panel")
+  expect tree.status("panel").failed is none
 }

@@ -1,5 +1,5 @@
 import ./screens {
-  Screens, Stage, active_window, failure_of, only_step, open_pages, paged_window, run,
+  Screens, active_window, failure_of, only_step, paged_window, run, undeclared_pages,
 }
 
 test "a failed entry holds a component and its children down until it's retried" {
@@ -49,12 +49,6 @@ test "a step that has failed can't be reported as completed" {
   step = only_step(edit tree, "panel exit active")
   tree.report(step, :failed)
   expect tree.report(step, :completed) fails :not_running
-}
-
-fn undeclared_pages() -> Screens {
-  var tree = Screens.new(Stage.all)
-  open_pages(edit tree)
-  tree
 }
 
 test "an exit that failed long ago doesn't stall a switch" {

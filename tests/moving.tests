@@ -157,7 +157,7 @@ test "a tab that failed to leave the top can be moved out of its window's way" {
 
 // An active window whose inbox tab is active and whose search tab is visible, and a popup that's
 // off.
-fn window_and_popup() -> Screens {
+fn tabs_and_an_empty_popup() -> Screens {
   var tree = Screens.new(Stage.all)
   tree.attach("window")
   for id in ["inbox", "search"] { tree.attach(id, parent: "window", group: "tabs") }
@@ -170,7 +170,7 @@ fn window_and_popup() -> Screens {
 }
 
 test "a tab that's torn off to a popup that's off leaves the active tab alone" {
-  var tree = window_and_popup()
+  var tree = tabs_and_an_empty_popup()
   tree.move("search", "popup")
   tree.set_desired("search", :at(:active))
   expect run(edit tree) == ["search exit visible", "search exit created"]
@@ -179,7 +179,7 @@ test "a tab that's torn off to a popup that's off leaves the active tab alone" {
 }
 
 test "a tab that's torn off waits a stage short of the top until it has moved" {
-  var tree = window_and_popup()
+  var tree = tabs_and_an_empty_popup()
   tree.set_desired("popup", :at(:active))
   tree.move("search", "popup")
   tree.set_desired("search", :at(:active))
@@ -190,7 +190,7 @@ test "a tab that's torn off waits a stage short of the top until it has moved" {
 }
 
 test "a tab whose move is canceled competes in its window again" {
-  var tree = window_and_popup()
+  var tree = tabs_and_an_empty_popup()
   tree.set_desired("popup", :at(:active))
   tree.move("search", "popup")
   tree.set_desired("search", :at(:active))
@@ -202,7 +202,7 @@ test "a tab whose move is canceled competes in its window again" {
 }
 
 test "a tab whose move is canceled stays behind one that asked for the top after it" {
-  var tree = window_and_popup()
+  var tree = tabs_and_an_empty_popup()
   tree.move("search", "popup")
   for id in ["search", "inbox"] { tree.set_desired(id, :at(:active)) }
   tree.move("search", "window")
@@ -213,7 +213,7 @@ test "a tab whose move is canceled stays behind one that asked for the top after
 }
 
 test "an active tab keeps the top in its window until it has moved" {
-  var tree = window_and_popup()
+  var tree = tabs_and_an_empty_popup()
   tree.set_desired("search", :at(:active))
   _ = run(edit tree)
 
@@ -225,7 +225,7 @@ test "an active tab keeps the top in its window until it has moved" {
 }
 
 test "two tabs that are moving to the same popup compete for the top there" {
-  var tree = window_and_popup()
+  var tree = tabs_and_an_empty_popup()
   tree.set_desired("popup", :at(:active))
   for id in ["inbox", "search"] { tree.move(id, "popup") }
   tree.set_desired("search", :at(:active))
@@ -238,7 +238,7 @@ test "two tabs that are moving to the same popup compete for the top there" {
 }
 
 test "a tab that's moving away gives the top back as soon as it has left it" {
-  var tree = window_and_popup()
+  var tree = tabs_and_an_empty_popup()
   tree.set_desired("search", :at(:active))
   _ = run(edit tree)
 

@@ -1,6 +1,6 @@
 // Declares a group while it has members.
 import lifecycle { Tree }
-import ./screens { Screens, Stage, describe, only_step, open_pages, paged_window, run }
+import ./screens { Screens, Stage, describe, only_step, paged_window, run, undeclared_pages }
 
 test "a page that lost is shown again once that stage isn't exclusive" {
   var tree = paged_window(from: :visible)
@@ -55,8 +55,7 @@ test "a holder climbs back when waiting is turned on, and a failed step outlives
 }
 
 test "a group can be declared for the first time while it has members" {
-  var tree = Screens.new(Stage.all)
-  open_pages(edit tree)
+  var tree = undeclared_pages()
   tree.declare_group("pages", from: :visible, waits: true)
   expect run(edit tree).is_empty() and tree.holder("window", "pages") == "inbox"
 

@@ -51,6 +51,14 @@ pub fn open_pages(edit tree: Screens) {
   _ = run(edit tree)
 }
 
+// Those pages, in a group that hasn't been declared.
+pub fn undeclared_pages() -> Screens {
+  var tree = Screens.new(Stage.all)
+  open_pages(edit tree)
+  tree
+}
+
+// The same pages, in a group that was declared first.
 pub fn paged_window(from: Stage, waits: Bool = false) -> Screens {
   var tree = Screens.new(Stage.all)
   tree.declare_group("pages", from, waits)

@@ -116,7 +116,7 @@ test "what's inside the holder stays up with it, and what's inside the winner is
 }
 
 // The window's inbox is active, and the popup's clock asked to be visible after that.
-fn window_and_popup() -> Screens {
+fn pages_and_a_popup_with_a_clock() -> Screens {
   var tree = paged_window(from: :visible, waits: true)
   tree.attach("popup")
   tree.attach("clock", parent: "popup", group: "pages")
@@ -127,7 +127,7 @@ fn window_and_popup() -> Screens {
 }
 
 test "a holder that moves in as the winner takes no step" {
-  var tree = window_and_popup()
+  var tree = pages_and_a_popup_with_a_clock()
   tree.move("clock", "window")
   expect run(edit tree) == ["inbox exit active", "inbox exit visible"]
   expect tree.level("clock") == :at(:visible) and tree.holder("window", "pages") == "clock"
@@ -135,7 +135,7 @@ test "a holder that moves in as the winner takes no step" {
 }
 
 test "a holder that's outbid under its new parent comes down before it moves" {
-  var tree = window_and_popup()
+  var tree = pages_and_a_popup_with_a_clock()
   tree.move("inbox", "popup")
   expect run(edit tree) == ["inbox exit active", "inbox exit visible"]
   expect tree.level("inbox") == :at(:created) and tree.status("inbox").parent == "popup"
@@ -143,7 +143,7 @@ test "a holder that's outbid under its new parent comes down before it moves" {
 }
 
 test "waiting doesn't protect a holder under its new parent" {
-  var tree = window_and_popup()
+  var tree = pages_and_a_popup_with_a_clock()
   tree.set_desired("search", :at(:active))
   _ = only_step(edit tree, "search enter created")
   tree.move("clock", "window")
