@@ -1,3 +1,4 @@
+// Caps hold a component down without changing its wish.
 import ./screens { active_window, run }
 
 test "a cap brings a component and its children down until it's removed" {

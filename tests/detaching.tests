@@ -1,4 +1,7 @@
-import ./screens { Screens, active_window, describe, only_step, run, tabbed_window }
+// Detaching, and what it does to moves and failed steps.
+import ./screens {
+  Screens, active_window, describe, only_step, run, tabbed_window, undeclared_pages,
+}
 
 test "a detached component leaves every stage, children first, and is then forgotten" {
   var tree = active_window()
@@ -179,4 +182,18 @@ test "a detach forgets a failed entry too" {
   tree.report(only_step(edit tree, "panel enter active"), :failed)
   tree.detach("panel")
   expect tree.status("panel").failed is none
+}
+
+test "an entry that fails during a detach is remembered, and holds nothing up" {
+  var tree = undeclared_pages()
+  tree.set_desired("search", :at(:created))
+  _ = run(edit tree)
+  tree.set_desired("search", :at(:visible))
+  entry = only_step(edit tree, "search enter visible")
+  tree.detach("search")
+  tree.report(entry, :failed)
+
+  exit = only_step(edit tree, "search exit created")
+  expect tree.status("search").failed == entry
+  expect tree.report(exit, :completed) == ["search"]
 }

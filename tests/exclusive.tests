@@ -1,3 +1,4 @@
+// Holders and winners, in a group that's exclusive from the top.
 import ./screens { only_step, run, tabbed_window }
 
 test "a tab rises only after the previous one and its children have stepped down" {

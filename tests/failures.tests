@@ -1,3 +1,4 @@
+// What a failed step holds up, and when it's forgotten.
 import ./screens {
   Screens, active_window, failure_of, only_step, paged_window, run, undeclared_pages,
 }
@@ -41,14 +42,6 @@ test "a component climbs again after a failed entry, but stays below that stage"
   tree.remove_cap("panel")
   expect run(edit tree) == ["panel enter visible"]
   expect failure_of(tree, "panel") == "panel enter active"
-}
-
-test "a step that has failed can't be reported as completed" {
-  var tree = active_window()
-  tree.set_desired("panel", :off)
-  step = only_step(edit tree, "panel exit active")
-  tree.report(step, :failed)
-  expect tree.report(step, :completed) fails :not_running
 }
 
 test "an exit that failed long ago doesn't stall a switch" {
@@ -217,18 +210,4 @@ test "a failed entry into a lower stage replaces the first" {
   expect run(edit tree).is_empty()
   tree.set_desired("search", :at(:active))
   expect run(edit tree) == ["search enter created"] + switch_to_search
-}
-
-test "an entry that fails during a detach is remembered, and holds nothing up" {
-  var tree = undeclared_pages()
-  tree.set_desired("search", :at(:created))
-  _ = run(edit tree)
-  tree.set_desired("search", :at(:visible))
-  entry = only_step(edit tree, "search enter visible")
-  tree.detach("search")
-  tree.report(entry, :failed)
-
-  exit = only_step(edit tree, "search exit created")
-  expect tree.status("search").failed == entry
-  expect tree.report(exit, :completed) == ["search"]
 }

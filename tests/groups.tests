@@ -1,3 +1,4 @@
+// Groups that are exclusive from a lower stage.
 import ./screens { Screens, Stage, only_step, open_pages, paged_window, run }
 
 test "a page is shown only once the last is hidden, and that one returns when it's detached" {
@@ -63,39 +64,4 @@ test "a group that isn't declared is exclusive from the top" {
   tree.set_desired("search", :at(:active))
   expect run(edit tree)
     == ["inbox exit active, search enter created", "search enter visible", "search enter active"]
-}
-
-test "a group can be declared again while its members are going, and once they've gone" {
-  var tree = paged_window(from: :visible, waits: each(false, true))
-  tree.declare_group("pages", from: :visible)
-  for id in ["search", "help", "inbox"] { tree.detach(id) }
-  tree.declare_group("pages", from: :active)
-  _ = run(edit tree)
-  tree.declare_group("pages", from: :created)
-
-  for id in ["inbox", "search"] {
-    tree.attach(id, parent: "window", group: "pages")
-    tree.set_desired(id, :at(:active))
-  }
-
-  _ = run(edit tree)
-  expect tree.level("inbox") == :off
-}
-
-test "a group can't be declared from a stage that isn't on the ladder" {
-  var tree = Screens.new([:created, :active])
-  expect tree.declare_group("pages", from: :visible) fails :unknown_stage
-}
-
-test "a page that's moving away and isn't the holder stops below the exclusive stages" {
-  var tree = paged_window(from: :visible)
-  tree.attach("popup")
-  tree.set_desired("search", :at(:created))
-  _ = run(edit tree)
-
-  tree.move("search", "popup")
-  for id in ["popup", "search"] { tree.set_desired(id, :at(:visible)) }
-  expect tree.status("search").is_moving and tree.status("search").target == :at(:created)
-  expect run(edit tree) == ["popup enter created", "popup enter visible", "search enter visible"]
-  expect tree.holder("window", "pages") == "inbox" and tree.holder("popup", "pages") == "search"
 }

@@ -1,4 +1,7 @@
-import ./screens { Screens, Stage, active_window, failure_of, only_step, run, tabbed_window }
+// Moves to another parent.
+import ./screens {
+  Screens, Stage, active_window, failure_of, only_step, paged_window, run, tabbed_window,
+}
 
 test "a move to a parent that's high enough takes no steps" {
   var tree = tabbed_window()
@@ -187,6 +190,19 @@ test "a tab that's torn off waits a stage short of the top until it has moved" {
   expect run(edit tree)
     == ["popup enter created", "popup enter visible", "popup enter active", "search enter active"]
   expect tree.level("inbox") == :at(:active) and tree.level("search") == :at(:active)
+}
+
+test "a page that's moving away and isn't the holder stops below the exclusive stages" {
+  var tree = paged_window(from: :visible)
+  tree.attach("popup")
+  tree.set_desired("search", :at(:created))
+  _ = run(edit tree)
+
+  tree.move("search", "popup")
+  for id in ["popup", "search"] { tree.set_desired(id, :at(:visible)) }
+  expect tree.status("search").is_moving and tree.status("search").target == :at(:created)
+  expect run(edit tree) == ["popup enter created", "popup enter visible", "search enter visible"]
+  expect tree.holder("window", "pages") == "inbox" and tree.holder("popup", "pages") == "search"
 }
 
 test "a tab whose move is canceled competes in its window again" {

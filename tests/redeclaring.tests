@@ -102,6 +102,23 @@ test "a declaration applies to a page that's being detached" {
   expect not tree.has("search")
 }
 
+test "a group can be declared again while its members are going, and once they've gone" {
+  var tree = paged_window(from: :visible, waits: each(false, true))
+  tree.declare_group("pages", from: :visible)
+  for id in ["search", "help", "inbox"] { tree.detach(id) }
+  tree.declare_group("pages", from: :active)
+  _ = run(edit tree)
+  tree.declare_group("pages", from: :created)
+
+  for id in ["inbox", "search"] {
+    tree.attach(id, parent: "window", group: "pages")
+    tree.set_desired(id, :at(:active))
+  }
+
+  _ = run(edit tree)
+  expect tree.level("inbox") == :off
+}
+
 test "declaring a group as it stands, or from a stage that isn't on the ladder, changes nothing" {
   var tree = Tree<Text, Text>.new(["created", "visible", "active"])
   tree.declare_group("pages", from: "visible")

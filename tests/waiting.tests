@@ -1,3 +1,4 @@
+// Groups whose holder waits until the winner is ready.
 import ./screens { Screens, Stage, only_step, paged_window, run }
 
 test "a page stays active while the next one loads, and if the load fails" {
