@@ -1,6 +1,6 @@
 // Detaching, and what it does to moves and failed steps.
 import ./screens {
-  Screens, active_window, describe, only_step, run, tabbed_window, undeclared_pages,
+  Screens, active_window, describe, failure_of, only_step, run, tabbed_window, undeclared_pages,
 }
 
 test "a detached component leaves every stage, children first, and is then forgotten" {
@@ -118,8 +118,11 @@ fn window_with_a_stuck_panel() -> Screens {
 
 test "an exit that failed long ago doesn't stall a detach" {
   var tree = window_with_a_stuck_panel()
-  tree.set_desired("panel", :at(:active))
   expect run(edit tree).is_empty()
+
+  // Asking for steps after this would forget the failure, and leave the detach nothing to do.
+  tree.set_desired("panel", :at(:active))
+  expect failure_of(tree, "panel") == "panel exit active"
 
   tree.detach("window")
   expect tree.status("panel").failed is none
