@@ -2,7 +2,7 @@
 // any order. The two have to agree, and the steps that come out have to keep the rules.
 import lifecycle { Level, Outcome, Refusal, Step, Tree }
 import random
-import ./model { Action, Id, Model }
+import ./model { Action, Id, Model, id_count }
 
 const stage_count = 6
 
@@ -230,7 +230,7 @@ fn Trial.report(edit self, index: Int, outcome: Outcome) -> List<Id> {
 }
 
 fn Trial.check_statuses(self) {
-  for id in 0..7 { expect @tree.has(id) == @model.components.has(id) }
+  for id in 0..id_count { expect @tree.has(id) == @model.components.has(id) }
   for id, component in @model.components {
     status = @tree.status(id)
     expect @tree.level(id) == @level_at(component.level) and status.level == @tree.level(id)
@@ -338,7 +338,7 @@ fn Trial.is_move_blocked(self, id: Id, firm: Set<(Id, Stage)>, touched: Set<(Id,
 // Retries and completes every step, and expects everything to have arrived. A detach has to end
 // with no retry of a step that failed before it began.
 fn Trial.drain(edit self) {
-  for id in 0..7 {
+  for id in 0..id_count {
     is_detaching = @model.components.get(id)?.is_detaching else false
     if not is_detaching or @failed_while_detaching.has(id) { @make(:retry(id)) }
   }
@@ -379,8 +379,8 @@ fn random_declaration(edit rng: random.Rng, group: Group, top: Top) -> Call {
 // Favors progress and the top stage, since evenly drawn calls seldom get a deep tree off the
 // ground.
 fn random_call(edit rng: random.Rng, top: Top) -> Call {
-  id = Id(rng.below(7))
-  parent = Id.of(rng.below(8))
+  id = Id(rng.below(id_count))
+  parent = Id.of(rng.below(id_count + 1))  // The extra number stands for no parent.
   height = if rng.below(4) == 0 { Height(rng.below(top + 1)) } else { top }
   pick = u8(rng.below(256))
   match rng.below(100) {
@@ -426,7 +426,9 @@ test "a long, busy run with declared groups agrees with the model and keeps the 
   }
 }
 
-test "a busy run whose groups keep being declared agrees with the model too" (seed: u64) {
+test "a busy run whose groups keep being declared agrees with the model and keeps the rules" (
+  seed: u64,
+) {
   top = Top(each(1..=stage_count))
   var rng = random.new(seed), trial = Trial(top, edit rng)
   for _ in 0..3 {
@@ -449,14 +451,16 @@ test "tabs that move between windows agree with the model and keep the rules" (s
   move_tabs_around(edit trial, edit rng, each(2..=3))
 }
 
-test "tabs of a declared group that move between windows do too" (seed: u64) {
+test "moving tabs of a declared group agree with the model and keep the rules" (seed: u64) {
   top = Top(each(2..=4))
   var rng = random.new(seed), trial = Trial(top, edit rng)
   trial.make(random_declaration(edit rng, :tabs, top))
   move_tabs_around(edit trial, edit rng, each(2..=3))
 }
 
-test "tabs whose group keeps being declared while they move do too" (seed: u64) {
+test "moving tabs whose group keeps being declared agree with the model and keep the rules" (
+  seed: u64,
+) {
   var rng = random.new(seed), trial = Trial(Top(each(2..=4)), edit rng)
   move_tabs_around(edit trial, edit rng, each(2..=3), redeclares: true)
 }
@@ -473,18 +477,18 @@ test "pages that wait for each other agree with the model and keep the rules" (s
   }
 
   for _ in 0..400 {
-    page = Id(2 + rng.below(5))
+    page = Id(2 + rng.below(id_count - 2))
     window = Id(rng.below(2))
     trial.make(match rng.below(40) {
       0..=3 => :attach(page, window, :tabs)
       4 => :detach(page)
       5..=7 => :set_desired(page, top)
       8..=10 => :set_desired(page, Height(rng.below(top + 1)))
-      11 => :set_cap(Id(rng.below(7)), Height(rng.below(top + 1)))
-      12..=15 => :remove_cap(Id(rng.below(7)))
+      11 => :set_cap(Id(rng.below(id_count)), Height(rng.below(top + 1)))
+      12..=15 => :remove_cap(Id(rng.below(id_count)))
       16..=17 => :move(page, window)
       18 => :report(u8(rng.below(256)), :failed)
-      19..=20 => :retry(Id(rng.below(7)))
+      19..=20 => :retry(Id(rng.below(id_count)))
       21..=29 => :next_steps
       else => :report(u8(rng.below(256)), :completed)
     })

@@ -2,7 +2,10 @@
 // A stage is its own number, counted from 1, and level 0 is off.
 import lifecycle { Direction, Outcome, Refusal }
 
-pub type Id = Int where 0 <= it < 7
+// With so few ids, random calls often name the same component.
+pub const id_count = 7
+
+pub type Id = Int where 0 <= it < id_count
 
 pub data Action { id: Id, direction: Direction, stage: Int }
 
