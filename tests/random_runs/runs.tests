@@ -1,29 +1,14 @@
 // Makes random calls on a tree and on the model, with many steps running at once and reported in
 // any order. The two have to agree, and the steps that come out have to keep the rules.
 import lifecycle { Level, Outcome, Refusal, Step, Tree }
-import random
+import random { Rng }
+import ./calls {
+  Call, Group, Top, busy_calls, declaration, declarations_of_every_group, interleave, moving_tabs,
+  stage_count, waiting_pages,
+}
 import ./model { Action, Id, Model, id_count }
 
-const stage_count = 6
-
-type Top = Int where 1 <= it <= stage_count
-type Height = Int where 0 <= it <= stage_count
 type Stage = Int
-type Group = tabs | dialogs
-
-// A call that reports a step picks it by a number.
-type Call =
-  | declare_group(Group, Top, Bool)
-  | attach(Id, Id?, Group?)
-  | set_desired(Id, Height)
-  | set_cap(Id, Height)
-  | remove_cap(Id)
-  | move(Id, Id?)
-  | detach(Id)
-  | next_steps
-  | retry(Id)
-  | report(u8, Outcome)
-  | report_again(u8)
 
 type Trial {
   tree: Tree<Id, Stage>,
@@ -46,7 +31,7 @@ type Trial {
 
 // The stages are shuffled numbers, so one that's mistaken for its height or its index names
 // another.
-fn Trial.new(top: Top, edit rng: random.Rng) -> Trial {
+fn Trial.new(top: Top, edit rng: Rng) -> Trial {
   var stages = List.filled_by(stage_count, index => index)
   rng.shuffle(edit stages)
   Trial { tree: Tree<Id, Stage>.new(stages[..top]), model: Model { top }, stages }
@@ -372,170 +357,80 @@ fn Trial.action_of(self, step: Step<Id, Stage>) -> Action {
   Action { id: step.component, direction: step.direction, stage: @height_of(step.stage) }
 }
 
-fn random_declaration(edit rng: random.Rng, group: Group, top: Top) -> Call {
-  :declare_group(group, Top(1 + rng.below(top)), rng.below(3) > 0)
-}
-
-// Favors progress and the top stage, since evenly drawn calls seldom get a deep tree off the
-// ground.
-fn random_call(edit rng: random.Rng, top: Top) -> Call {
-  id = Id(rng.below(id_count))
-  parent = Id.of(rng.below(id_count + 1))  // The extra number stands for no parent.
-  height = if rng.below(4) == 0 { Height(rng.below(top + 1)) } else { top }
-  pick = u8(rng.below(256))
-  match rng.below(100) {
-    0..=3 => :attach(id, parent, none)
-    4..=8 => :attach(id, parent, :tabs)
-    9 => :attach(id, parent, :dialogs)
-    10..=24 => :set_desired(id, height)
-    25..=26 => :report_again(pick)
-    27..=29 => :set_cap(id, height)
-    30..=32 => :remove_cap(id)
-    33..=36 => :retry(id)
-    37..=40 => :report(pick, :failed)
-    41..=48 => :move(id, parent)
-    49 => :detach(id)
-    50..=70 => :next_steps
-    else => :report(pick, :completed)
+// Each round makes the calls that are drawn for it, and then lets everything arrive.
+fn play(top: Top, seed: u64, rounds: Int, draw: fn(edit Rng) -> List<Call>) {
+  var rng = random.new(seed), trial = Trial(top, edit rng)
+  for _ in 0..rounds {
+    for call in draw(edit rng) { trial.make(call) }
+    trial.drain()
   }
 }
 
 test "any calls agree with the model and keep the rules" (top: Top, seed: u64, calls: List<Call>) {
-  var rng = random.new(seed), trial = Trial(top, edit rng)
-  for call in calls { trial.make(call) }
-  trial.drain()
+  play(top, seed, rounds: 1, (edit _rng) => calls)
 }
 
 test "a long, busy run agrees with the model and keeps the rules" (seed: u64) {
   top = Top(each(1..=stage_count))
-  var rng = random.new(seed), trial = Trial(top, edit rng)
-  for _ in 0..4 {
-    for _ in 0..100 { trial.make(random_call(edit rng, top)) }
-    trial.drain()
-  }
+  play(top, seed, rounds: 4, (edit rng) => busy_calls(edit rng, top))
 }
 
-// Each round declares the groups again.
 test "a long, busy run with declared groups agrees with the model and keeps the rules" (seed: u64) {
   top = Top(each(1..=stage_count))
-  var rng = random.new(seed), trial = Trial(top, edit rng)
-  for _ in 0..4 {
-    for group in Group.all { trial.make(random_declaration(edit rng, group, top)) }
-    for _ in 0..100 { trial.make(random_call(edit rng, top)) }
-    trial.drain()
-  }
+  play(top, seed, rounds: 4, (edit rng) => {
+    declarations_of_every_group(edit rng, top) + busy_calls(edit rng, top)
+  })
 }
 
 test "a busy run whose groups keep being declared agrees with the model and keeps the rules" (
   seed: u64,
 ) {
   top = Top(each(1..=stage_count))
-  var rng = random.new(seed), trial = Trial(top, edit rng)
-  for _ in 0..3 {
-    for _ in 0..100 {
-      trial.make(random_call(edit rng, top))
-      group = if rng.below(4) == 0 { Group.dialogs } else { Group.tabs }
-      if rng.below(5) == 0 { trial.make(random_declaration(edit rng, group, top)) }
-    }
-
-    trial.drain()
-  }
+  play(top, seed, rounds: 3, (edit rng) => {
+    calls = busy_calls(edit rng, top)
+    interleave(edit rng, calls, one_in: 5, (edit inner) => {
+      group = if inner.below(4) == 0 { Group.dialogs } else { Group.tabs }
+      declaration(edit inner, group, top)
+    })
+  })
 }
 
-// Moves and exclusive groups seldom meet in the runs above. Here the first components are windows,
-// and four more are tabs that keep moving between them and asking for the top. With three windows,
-// two tabs that are both at the top can be waiting for the same place. With three stages, a tab can
-// leave the top and still have to wait.
 test "tabs that move between windows agree with the model and keep the rules" (seed: u64) {
-  var rng = random.new(seed), trial = Trial(Top(each(1..=3)), edit rng)
-  move_tabs_around(edit trial, edit rng, each(2..=3))
+  top = Top(each(1..=3))
+  windows = each(2..=3)
+  play(top, seed, rounds: 1, (edit rng) => moving_tabs(edit rng, top, windows))
 }
 
 test "moving tabs of a declared group agree with the model and keep the rules" (seed: u64) {
   top = Top(each(2..=4))
-  var rng = random.new(seed), trial = Trial(top, edit rng)
-  trial.make(random_declaration(edit rng, :tabs, top))
-  move_tabs_around(edit trial, edit rng, each(2..=3))
+  windows = each(2..=3)
+  play(top, seed, rounds: 1, (edit rng) => {
+    [declaration(edit rng, :tabs, top)] + moving_tabs(edit rng, top, windows)
+  })
 }
 
 test "moving tabs whose group keeps being declared agree with the model and keep the rules" (
   seed: u64,
 ) {
-  var rng = random.new(seed), trial = Trial(Top(each(2..=4)), edit rng)
-  move_tabs_around(edit trial, edit rng, each(2..=3), redeclares: true)
+  top = Top(each(2..=4))
+  windows = each(2..=3)
+  play(top, seed, rounds: 1, (edit rng) => {
+    calls = moving_tabs(edit rng, top, windows)
+    interleave(edit rng, calls, one_in: 6, (edit inner) => declaration(edit inner, :tabs, top))
+  })
 }
 
-// A switch only waits for a page that's low on the ladder, so here pages are often sent back down,
-// or detached and attached again. Their two windows are sometimes lowered under them.
 test "pages that wait for each other agree with the model and keep the rules" (seed: u64) {
   top = Top(each(2..=4))
-  var rng = random.new(seed), trial = Trial(top, edit rng)
-  trial.make(:declare_group(:tabs, Top(2 + rng.below(top - 1)), true))
-  for window in 0..2 {
-    trial.make(:attach(window, none, none))
-    trial.make(:set_desired(window, top))
-  }
-
-  for _ in 0..400 {
-    page = Id(2 + rng.below(id_count - 2))
-    window = Id(rng.below(2))
-    trial.make(match rng.below(40) {
-      0..=3 => :attach(page, window, :tabs)
-      4 => :detach(page)
-      5..=7 => :set_desired(page, top)
-      8..=10 => :set_desired(page, Height(rng.below(top + 1)))
-      11 => :set_cap(Id(rng.below(id_count)), Height(rng.below(top + 1)))
-      12..=15 => :remove_cap(Id(rng.below(id_count)))
-      16..=17 => :move(page, window)
-      18 => :report(u8(rng.below(256)), :failed)
-      19..=20 => :retry(Id(rng.below(id_count)))
-      21..=29 => :next_steps
-      else => :report(u8(rng.below(256)), :completed)
-    })
-  }
-
-  trial.drain()
-}
-
-fn move_tabs_around(
-  edit trial: Trial,
-  edit rng: random.Rng,
-  windows: Int,
-  redeclares: Bool = false,
-) {
-  top = Top(trial.model.top)
-  count = windows + 4
-  for id in 0..count {
-    trial.make(
-      if id < windows { :attach(id, none, none) } else { :attach(id, id % windows, :tabs) }
-    )
-    trial.make(:set_desired(id, top))
-  }
-
-  for _ in 0..300 {
-    if redeclares and rng.below(6) == 0 { trial.make(random_declaration(edit rng, :tabs, top)) }
-    tab = Id(windows + rng.below(4))
-    trial.make(match rng.below(20) {
-      0..=2 => :set_desired(tab, top)
-      3 => :set_desired(Id(rng.below(count)), Height(rng.below(top + 1)))
-      4 => :set_desired(Id(rng.below(windows)), top)
-      5..=8 => :move(tab, Id(rng.below(windows)))
-      9 => :report(u8(rng.below(256)), :failed)
-      10 => :retry(Id(rng.below(count)))
-      11..=14 => :next_steps
-      else => :report(u8(rng.below(256)), :completed)
-    })
-  }
-
-  trial.drain()
+  play(top, seed, rounds: 1, (edit rng) => waiting_pages(edit rng, top))
 }
 
 // Asking for steps forgets some failures, which mustn't let a run go round in circles.
 test "a run ends even if some steps fail every time" (top: Top, seed: u64) {
   var rng = random.new(seed), trial = Trial(top, edit rng)
-  for group in Group.all { trial.make(random_declaration(edit rng, group, top)) }
+  for call in declarations_of_every_group(edit rng, top) { trial.make(call) }
   for _ in 0..4 {
-    for _ in 0..100 { trial.make(random_call(edit rng, top)) }
+    for call in busy_calls(edit rng, top) { trial.make(call) }
 
     var outcomes = Map<Action, Outcome>(), count = 0
     trial.make(:next_steps)
@@ -556,8 +451,7 @@ test "a run ends even if some steps fail every time" (top: Top, seed: u64) {
 // The two get the same calls, so their steps have the same numbers, and only the names can differ.
 test "a tree refuses the steps of one with another ladder" (top: Top, seed: u64) {
   var rng = random.new(seed), ours = Trial(top, edit rng), theirs = Trial(top, edit rng)
-  for _ in 0..100 {
-    call = random_call(edit rng, top)
+  for call in busy_calls(edit rng, top) {
     ours.make(call)
     theirs.make(call)
     for step in theirs.running.filter(step => not ours.running.has(step)) {
