@@ -1,19 +1,18 @@
-// Rules about any tree, and any sequence of calls. This file is only here for its proofs, and can't
-// be imported.
+// The first four rules that README.md lists as proved, in its order and with one function for each.
+// They're about any tree and any sequence of calls, in terms of what a user can read. This file is
+// only here for its proofs, and can't be imported.
 
 // This covers the whole package. In lifecycle.stet it would stop an importer's release, which
 // doesn't use claims to prove the guards of generic code.
 must only panic explicitly
 
-import ./lifecycle { Level, Refusal, Status, Step, Tree }
-import ./src/positions { Direction, Group, Height, Outcome, Positions, Serial, Top }
+import ./lifecycle { Direction, Level, Outcome, Refusal, Status, Step, Tree }
 
-// These are SPEC.md's rules and those of groups, in terms of what a user can read. Stages are Ints,
-// so that they cover ladders of any length and order.
+// Stages are Ints, so that the rules cover ladders of any length and order.
 pub type Scene = Tree<Text, Int>
 
-// A child only sets foot in a stage that its parent has finished entering, and hasn't begun to
-// leave.
+// Rule 1: A child only sets foot in a stage that its parent has finished entering, and hasn't begun
+// to leave.
 pub fn stands_on_its_parent(tree: Scene, id: Text, stage: Int) -> Bool {
   claim succeeds == tree.has(id)
   claim if succeeds { result }
@@ -24,22 +23,8 @@ pub fn stands_on_its_parent(tree: Scene, id: Text, stage: Int) -> Bool {
   has_entered(tree, parent.level, stage) and parent.running?.stage != stage
 }
 
-// Two exclusive siblings are never in the top stage together, even while one enters or leaves it.
-pub fn share_the_top(tree: Scene, a: Text, b: Text) -> Bool {
-  claim succeeds == (tree.has(a) and tree.has(b))
-  claim if succeeds and a != b and tree.group(a) is not none and tree.group(a) == tree.group(b) {
-    not result
-  }
-
-  top = tree.ladder[tree.ladder.size - 1]
-  first = tree.status(a)
-  second = tree.status(b)
-  first.parent == second.parent
-    and (first.level == :at(top) or first.running?.stage == top)
-    and (second.level == :at(top) or second.running?.stage == top)
-}
-
-// Nor are they in any of their group's exclusive stages together, whether the same or different.
+// Rule 2: Two siblings of a group are never in its exclusive stages together, whether the same one
+// or different ones, even while one of them enters or leaves.
 pub fn are_both_in(tree: Scene, a: Text, b: Text, stage: Int) -> Bool {
   claim succeeds == (tree.has(a) and tree.has(b))
   claim if succeeds and a != b and tree.group(a) is some(name) and tree.group(b) == name {
@@ -53,8 +38,9 @@ pub fn are_both_in(tree: Scene, a: Text, b: Text, stage: Int) -> Bool {
     and has_reached(tree, second, stage)
 }
 
-// Returns whether a component is given as a group's holder, and whether it's a child of that parent
-// that has reached the stage. It's the holder just when it's such a child, and in the group.
+// Rule 3: A group's holder under a parent is just the child that's in the group, and has reached
+// its first exclusive stage. This returns whether a component is given as the holder, and whether
+// it's a child of that parent that has reached the stage.
 pub fn holds_and_has_reached(
   tree: Scene,
   id: Text,
@@ -71,34 +57,15 @@ pub fn holds_and_has_reached(
   (tree.holder(parent, name) == id, status.parent == parent and has_reached(tree, status, stage))
 }
 
-// Whether a component is in a stage or in any above it, even partly.
-fn has_reached(tree: Scene, status: Status<Text, Int>, stage: Int) -> Bool {
-  has_entered(tree, status.level, stage)
-    or (status.running is some(step) and has_entered(tree, :at(step.stage), stage))
-}
-
-// Everything that can change a tree. A report may be of any step at all, from this tree or another.
-pub type Request =
-  | declare_group(Text, Int, Bool)
-  | attach(Text, Text?, Text?)
-  | set_desired(Text, Level<Int>)
-  | set_cap(Text, Level<Int>)
-  | remove_cap(Text)
-  | move(Text, Text?)
-  | detach(Text)
-  | next_steps
-  | report(Step<Text, Int>, Outcome)
-  | retry(Text)
-
-// Makes the requests, and returns one id's steps into and out of one stage that the tree accepted
-// as completed.
+// Rule 4: Entries and exits strictly alternate, starting with an entry, even if the id is used
+// again. This makes the requests, and returns one id's steps into and out of one stage that the
+// tree accepted as completed.
 pub fn reported_crossings(
   ladder: [Int],
   requests: [Request],
   watched: Text,
   stage: Int,
 ) -> List<Direction> {
-  // Entries and exits strictly alternate, starting with an entry, even if the id is used again.
   claim if succeeds { alternates(result) }
 
   var tree = Scene.new(ladder), log = List<Direction>()
@@ -114,6 +81,23 @@ pub fn reported_crossings(
 
   log
 }
+
+spec fn alternates(log: [Direction]) -> Bool {
+  log.first() != :exit and every i in 1..log.size { log[i] != log[i - 1] }
+}
+
+// Everything that can change a tree. A report may be of any step at all, from this tree or another.
+pub type Request =
+  | declare_group(Text, Int, Bool)
+  | attach(Text, Text?, Text?)
+  | set_desired(Text, Level<Int>)
+  | set_cap(Text, Level<Int>)
+  | remove_cap(Text)
+  | move(Text, Text?)
+  | detach(Text)
+  | next_steps
+  | report(Step<Text, Int>, Outcome)
+  | retry(Text)
 
 fn send(edit tree: Scene, request: Request) fails Refusal {
   match request {
@@ -135,87 +119,36 @@ fn is_in(tree: Scene, id: Text, stage: Int) -> Bool {
   has_entered(tree, level, stage)
 }
 
+// Whether a component is in a stage or in any above it, even partly.
+fn has_reached(tree: Scene, status: Status<Text, Int>, stage: Int) -> Bool {
+  has_entered(tree, status.level, stage)
+    or (status.running is some(step) and has_entered(tree, :at(step.stage), stage))
+}
+
 // Whether a stage is at or below a level on the tree's ladder.
 fn has_entered(tree: Scene, level: Level<Int>, stage: Int) -> Bool {
   :at(reached) = level else return false
   tree.ladder.find(stage) is some(low) and tree.ladder.find(reached) is some(high) and low <= high
 }
 
-// Everything that can change a position.
-pub type Call =
-  | declare(Group)
-  | add(Serial, Serial?, Text?)
-  | remove(Serial)
-  | begin(Serial, Direction)
-  | finish(Serial, Outcome)
-  | reparent(Serial, Serial?)
-
-// Makes the calls, and returns one component's completed steps into and out of one stage.
-pub fn crossings(top: Top, calls: [Call], watched: Serial, stage: Height) -> List<Direction> {
-  require stage > 0
-
-  // Entries and exits strictly alternate, starting with an entry.
-  claim alternates(result)
-
-  var positions = Positions.new(top), log = List<Direction>()
-  for call in calls {
-    invariant (log.last() == :enter) == is_in_stage(positions, watched, stage)
-
-    if call == :finish(watched, :completed)
-        and positions.all.get(watched) is some(position)
-        and position.running is some(direction)
-        and position.highest() == stage {
-      log.push(direction)
-    }
-
-    make(edit positions, call)
-  }
-
-  log
-}
-
-// Skips a call that doesn't meet its `require`.
-fn make(edit positions: Positions, call: Call) {
-  match call {
-    :declare(group) if group.first_exclusive <= positions.top and positions.can_declare(group) =>
-      positions.declare(group)
-    :add(serial, parent, group) if not positions.all.has(serial) and is_known(positions, parent) =>
-      positions.add(serial, parent, group)
-    :remove(serial) if positions.all.has(serial) => _ = positions.remove(serial)
-    :begin(serial, direction) if positions.all.has(serial) => _ = positions.begin(serial, direction)
-    :finish(serial, outcome) if positions.all.get(serial)?.running is not none =>
-      positions.finish(serial, outcome)
-    :reparent(serial, parent)
-      if positions.all.has(serial) and parent != serial and is_known(positions, parent) =>
-        _ = positions.reparent(serial, parent)
-    else => {}
-  }
-}
-
-fn is_known(positions: Positions, parent: Serial?) -> Bool {
-  positions.all.has(parent else return true)
-}
-
-spec fn alternates(log: [Direction]) -> Bool {
-  log.first() != :exit and every i in 1..log.size { log[i] != log[i - 1] }
-}
-
-spec fn is_in_stage(positions: Positions, serial: Serial, stage: Height) -> Bool {
-  positions.all.get(serial) is some(position) and position.height >= stage
-}
-
 test "a failed attempt isn't a crossing" {
-  calls: List<Call> = [
-    :add(7, none, none),
-    :begin(7, :enter),
-    :finish(7, :failed),
-    :begin(7, :enter),
-    :finish(7, :completed),
-    :begin(7, :exit),
-    :finish(7, :completed),
+  // A twin that gets the same requests hands out the steps that are to be reported.
+  var twin = Scene.new([5]), requests: List<Request> = [:attach("a", none, none)]
+  twin.attach("a")
+  attempts: List<(Request, Outcome)> = [
+    (:set_desired("a", :at(5)), :failed),
+    (:retry("a"), :completed),
+    (:set_desired("a", :off), :completed),
   ]
 
-  expect crossings(1, calls, 7, 1) == [:enter, :exit]
+  for (change, outcome) in attempts {
+    send(edit twin, change)
+    [step] = twin.next_steps() else panic("only one step is ready")
+    twin.report(step, outcome)
+    requests.extend([change, :next_steps, :report(step, outcome)])
+  }
+
+  expect reported_crossings([5], requests, "a", 5) == [:enter, :exit]
 }
 
 test "a step that's reported twice crosses its stage once" {
@@ -254,7 +187,7 @@ test "siblings that aren't exclusive can share the top" {
     tree.set_desired(id, :at(5))
   }
 
-  expect not share_the_top(tree, "a", "b")
+  expect not are_both_in(tree, "a", "b", 5)
   _ = tree.next_steps()
-  expect share_the_top(tree, "a", "b")
+  expect are_both_in(tree, "a", "b", 5)
 }
