@@ -7,7 +7,7 @@ must only panic explicitly
 
 part planner_terms
 
-import ./contenders { Bid, Contenders, Rank }
+import ./bids { Bid, Bids, Rank }
 import ./dependents { Dependents }
 import ./layers { Layers }
 import ./positions { Direction, Group, Height, Outcome, Position, Positions, Seat, Serial, Top }
@@ -72,9 +72,9 @@ fn Plan.forget_lapsed_failures(edit self) {
 pub type Planner {
   pub readonly positions: Positions,
   pub readonly plans: Map<Serial, Plan> = Map(),
-  contenders: Contenders = Contenders.new(),
+  bids: Bids = Bids.new(),
   // The components whose plans may be out of date. It's empty between calls.
-  stale: Deque<Serial> = Deque(),
+  queue: Deque<Serial> = Deque(),
   // The components that may have become ready for a step, or to forget a failed one, since steps
   // were last asked for.
   maybe_ready: Set<Serial> = Set(),
@@ -175,13 +175,13 @@ pub fn Planner.declare(edit self, group: Group) -> Bool {
 
   // Every bid has to be in before any member moves.
   members = @positions.members_of(group.name)
-  for serial in members { @clear_seats(serial) }
+  for serial in members { @clear_bids(serial) }
 
   @positions.declare(group)
-  for serial in members { @contend(serial) }
+  for serial in members { @place_bids(serial) }
 
   // Bidding has only queued members, and most of them many times over.
-  @stale.clear()
+  @queue.clear()
   for serial in members {
     invariant @is_settled() and @has_same_facts(old self)
 
@@ -286,14 +286,14 @@ pub fn Planner.move(edit self, serial: Serial, parent: Serial?) -> Bool {
   prove if parent is some(above) { @layers.depth(above) < @layers.depth(serial) }
 
   @cancel_move(serial)
-  @withdraw(serial)
+  @withdraw_bids(serial)
   if parent != @positions.all[serial].parent {
     @plans[serial].move = Move { to: parent }
     reach = @plans[serial].reach(@positions.all[serial])
     if parent is some(above) { @plans[above].dependents.put(serial, reach) }
   }
 
-  @contend(serial)
+  @place_bids(serial)
 
   // These steps keep the search short, which matters to importers (see slow/importer.sh).
   prove every other: Serial { @is_staying(other) == (old self).is_staying(other) }
@@ -318,7 +318,7 @@ fn Planner.cancel_move(edit self, serial: Serial) {
 
   move = @plans[serial].move.take() else return
   unlink(edit @plans, serial, move.to)
-  @withdraw_under(serial, move.to)
+  @withdraw_bid(serial, move.to)
 }
 
 // Brings down a component and all that's inside it, and removes each of them once it's off. One
@@ -330,7 +330,7 @@ pub fn Planner.detach(edit self, root: Serial) {
   claim terminates
 
   var pending: List<Serial> = [root]
-  spec var unmarked = SpecSet.of(@plans.keys())
+  spec var staying = SpecSet.of(@plans.keys())
   while pending.pop() is some(serial) {
     invariant every waiting in pending {
       @plans.has(waiting) and @goes_with(root, waiting, old self)
@@ -339,12 +339,12 @@ pub fn Planner.detach(edit self, root: Serial) {
     invariant @plans.has(root) and (pending.has(root) or not @is_staying(root))
     invariant @only_detached(root, old self)
     invariant every other, plan in @plans { @shares_fate(other, plan) or pending.has(other) }
-    invariant every other, plan in @plans { @is_at_rest(other, plan) or @stale.items().has(other) }
-    invariant every other, plan in @plans { plan.is_detaching or unmarked.has(other) }
-    decreases (unmarked.size(), pending.size)
+    invariant every other, plan in @plans { @is_at_rest(other, plan) or @queue.items().has(other) }
+    invariant every other, plan in @plans { plan.is_detaching or staying.has(other) }
+    decreases (staying.size(), pending.size)
 
     if @plans[serial].is_detaching { continue }
-    spec unmarked = unmarked.without(serial)
+    spec staying = staying.without(serial)
     pending.append(@bound_for(serial))
     prove every other, plan in @plans {
       other == serial
@@ -353,7 +353,7 @@ pub fn Planner.detach(edit self, root: Serial) {
     }
 
     spec earlier = self
-    @mark_detaching(serial)
+    @begin_detach(serial)
 
     // These steps keep the search short, which matters to importers (see slow/importer.sh).
     prove every other: Serial {
@@ -391,7 +391,7 @@ fn Planner.bound_for(self, parent: Serial) -> List<Serial> {
 }
 
 // Begins a component's detach, which no earlier failure of its own may hold up.
-fn Planner.mark_detaching(edit self, serial: Serial) {
+fn Planner.begin_detach(edit self, serial: Serial) {
   proved require @plans.has(serial)
   claim identical(@positions, old @positions)
   claim every other: Serial { @plans.has(other) == (old @plans).has(other) }
@@ -406,13 +406,13 @@ fn Planner.mark_detaching(edit self, serial: Serial) {
       }
   }
 
-  claim @stale.items().has(serial) and @has_kept_the_queue(old self)
+  claim @queue.items().has(serial) and @has_kept_the_queue(old self)
 
   @cancel_move(serial)
-  @withdraw(serial)
+  @withdraw_bids(serial)
   @plans[serial].is_detaching = true
   @plans[serial].failed = Failures {}
-  @stale.push_back(serial)
+  @queue.push_back(serial)
 }
 
 // Returns the components that have been removed since the last call, children before parents.
@@ -512,9 +512,9 @@ pub fn Planner.finish(edit self, step: Step, outcome: Outcome) {
 
   // Ending up on the step's rung lets children follow, and ending up below it lets the parent down.
   if @positions.all[serial].height == step.height {
-    @mark_dependents(serial, above: step.height - 1)
+    @queue_dependents(serial, above: step.height - 1)
   } else if @positions.all[serial].parent is some(parent) {
-    @stale.push_back(parent)
+    @queue.push_back(parent)
   }
 
   failed = @plans[serial].failed
@@ -535,7 +535,7 @@ fn Planner.revise(edit self, serial: Serial, revision: Revision) {
     (old self).is_removable(serial)
   }
 
-  @withdraw(serial)
+  @withdraw_bids(serial)
   edit plan = @plans[serial]
   match revision {
     :wish(desired, rank) => {
@@ -548,7 +548,7 @@ fn Planner.revise(edit self, serial: Serial, revision: Revision) {
 
   @maybe_ready.add(serial)
   @update_reach(serial)
-  @contend(serial)
+  @place_bids(serial)
   prove (old self).facts(serial) is some(before) and @facts(serial) == before.revised(revision)
   prove every other, kept in @plans { other == serial or @is_at_rest(other, kept) }
   @reconsider(serial)
@@ -558,7 +558,7 @@ fn Planner.revise(edit self, serial: Serial, revision: Revision) {
 // until its next revision, which is harmless.
 fn Planner.update_reach(edit self, serial: Serial) {
   proved require @plans.has(serial)
-  claim identical(@positions, old @positions) and identical(@stale, old @stale)
+  claim identical(@positions, old @positions) and identical(@queue, old @queue)
   claim every other: Serial { @plans.has(other) == (old @plans).has(other) }
   claim every other, plan in @plans {
     (old @plans).get(other) is some(before)
@@ -573,54 +573,54 @@ fn Planner.update_reach(edit self, serial: Serial) {
   if @plans[serial].move?.to is some(above) { @plans[above].dependents.put(serial, reach) }
 }
 
-fn Planner.withdraw(edit self, serial: Serial) {
+fn Planner.withdraw_bids(edit self, serial: Serial) {
   proved require @plans.has(serial)
   claim @has_same_components(old self)
 
-  for parent in @parents_of(serial) { @withdraw_under(serial, parent) }
+  for parent in @parents_of(serial) { @withdraw_bid(serial, parent) }
 }
 
-// Withdraws a component and all its rivals, which is quicker than one by one.
-fn Planner.clear_seats(edit self, serial: Serial) {
+// Withdraws a component's bids and all its rivals', which is quicker than one by one.
+fn Planner.clear_bids(edit self, serial: Serial) {
   proved require @plans.has(serial)
   claim @has_same_components(old self)
 
-  for parent in @parents_of(serial) { @contenders.clear(@seat_under(serial, parent) else return) }
+  for parent in @parents_of(serial) { @bids.clear(@seat_under(serial, parent) else return) }
 }
 
-fn Planner.withdraw_under(edit self, serial: Serial, parent: Serial?) {
+fn Planner.withdraw_bid(edit self, serial: Serial, parent: Serial?) {
   proved require @plans.has(serial)
   claim @has_same_components(old self)
 
   seat = @seat_under(serial, parent) else return
-  @contenders.remove(seat, @bid_of(serial))
-  @mark_seat(seat)
+  @bids.remove(seat, @bid_of(serial))
+  @queue_for_seat(seat)
 }
 
-// A component contends if it would like an exclusive stage, or hasn't left them all yet. Under a
-// parent that it's moving away from, it only contends until it has left them, and so can't take the
-// seat there.
-fn Planner.contend(edit self, serial: Serial) {
+// A component bids if it competes, or is still a holder. Under a parent that it's moving away from,
+// it only bids while it's the holder, and so can't take the seat there.
+fn Planner.place_bids(edit self, serial: Serial) {
   proved require @plans.has(serial)
   claim @has_same_components(old self)
 
   is_holder = @positions.all[serial].is_holder()
-  if not is_holder and not @wants_seat(serial) { return }
+  if not is_holder and not @competes(serial) { return }
   parents = if is_holder { @parents_of(serial) } else { [@destination_of(serial)] }
   for parent in parents {
     seat = @seat_under(serial, parent) else return
-    @mark_seat(seat)
-    @contenders.add(seat, @bid_of(serial), serial)
+    @queue_for_seat(seat)
+    @bids.add(seat, @bid_of(serial), serial)
   }
 }
 
 fn Planner.bid_of(self, serial: Serial) -> Bid {
   proved require @plans.has(serial)
 
-  (@wants_seat(serial), @plans[serial].rank)
+  (@competes(serial), @plans[serial].rank)
 }
 
-fn Planner.wants_seat(self, serial: Serial) -> Bool {
+// Whether a component would be in an exclusive stage if no other were in its way.
+fn Planner.competes(self, serial: Serial) -> Bool {
   proved require @plans.has(serial)
 
   @positions.all[serial].group is some(group)
@@ -663,31 +663,31 @@ fn Planner.reconsider(edit self, changed: Serial) {
 
   claim terminates
 
-  @stale.push_back(changed)
+  @queue.push_back(changed)
 
   // This ends, since a component is removed or moved at most once, and in between each round of the
   // queue is deeper than the last.
-  spec var present = SpecSet.of(@plans.keys()), unmoved = present, depth = 0, round = @stale.size
-  while @stale.pop_front() is some(serial) {
+  spec var present = SpecSet.of(@plans.keys()), unmoved = present, depth = 0, round = @queue.size
+  while @queue.pop_front() is some(serial) {
     invariant @detaches_whole_subtrees() and @has_queued_the_outdated(none)
     invariant @follows(old self)
     invariant every other, plan in @plans {
       present.has(other) and (plan.move is none or unmoved.has(other))
     }
 
-    invariant 0 <= round <= @stale.size and depth < @layers.count()
+    invariant 0 <= round <= @queue.size and depth < @layers.count()
     invariant @is_queued_in_rounds(depth, round)
     decreases (present.size(), unmoved.size(), @layers.count() - depth, round)
 
     spec depth += if round == 0 { 1 } else { 0 }
-    spec round = if round == 0 { @stale.size } else { round - 1 }
+    spec round = if round == 0 { @queue.size } else { round - 1 }
 
     // A component may be queued more than once, and have been removed on an earlier turn.
     if not @plans.has(serial) { continue }
     if @try_remove(serial) {
       spec present = present.without(serial)
       spec depth = 0
-      spec round = @stale.size
+      spec round = @queue.size
       continue
     }
 
@@ -696,7 +696,7 @@ fn Planner.reconsider(edit self, changed: Serial) {
     spec has_moved = was_moving and @plans[serial].move is none
     spec unmoved = if has_moved { unmoved.without(serial) } else { unmoved }
     spec depth = if has_moved { 0 } else { depth }
-    spec round = if has_moved { @stale.size } else { round }
+    spec round = if has_moved { @queue.size } else { round }
     prove @layers.depth(serial) >= depth and @is_queued_in_rounds(depth, round)
 
     @maybe_ready.add(serial)
@@ -711,7 +711,7 @@ fn Planner.reconsider(edit self, changed: Serial) {
         @layers.depth(dependent) > depth
       }
 
-      @mark_dependents(serial, above: lower)
+      @queue_dependents(serial, above: lower)
     }
   }
 
@@ -721,21 +721,21 @@ fn Planner.reconsider(edit self, changed: Serial) {
 }
 
 // Queues the dependents that could be affected by a change in the stages above a height.
-fn Planner.mark_dependents(edit self, serial: Serial, above: Height) {
+fn Planner.queue_dependents(edit self, serial: Serial, above: Height) {
   proved require @plans.has(serial)
   claim @has_same_components(old self)
-  claim @stale.items() == (old @stale).items() + @plans[serial].dependents.reaching_above(above)
+  claim @queue.items() == (old @queue).items() + @plans[serial].dependents.reaching_above(above)
 
-  for dependent in @plans[serial].dependents.reaching_above(above) { @stale.push_back(dependent) }
+  for dependent in @plans[serial].dependents.reaching_above(above) { @queue.push_back(dependent) }
 }
 
-// Only a seat's favorite can be waiting for it, and only its holder for the favorite, so no other
-// sibling has to hear of a change.
-fn Planner.mark_seat(edit self, seat: Seat) {
+// Queues the siblings that a change of bids could affect. Only a seat's top bidder can be waiting
+// for it, and only its holder for the top bidder.
+fn Planner.queue_for_seat(edit self, seat: Seat) {
   claim @has_same_components(old self)
 
-  if @contenders.favorite(seat) is some(favorite) { @stale.push_back(favorite) }
-  if seat.group.waits and @positions.holder(seat) is some(holder) { @stale.push_back(holder) }
+  if @bids.top_bidder(seat) is some(top_bidder) { @queue.push_back(top_bidder) }
+  if seat.group.waits and @positions.holder(seat) is some(holder) { @queue.push_back(holder) }
 }
 
 fn Planner.target_of(self, serial: Serial) -> Height {
@@ -753,17 +753,17 @@ fn Planner.target_of(self, serial: Serial) -> Height {
   target
 }
 
-// Whether a component may head for a seat's stages. The favorite may, and in a group that waits, so
-// may the holder until the favorite is firmly in the stage below them.
+// Whether a component may head for a seat's stages. The top bidder may, and in a group that waits,
+// so may the holder until the top bidder is firmly in the stage below them.
 //
-// Beginning to leave that stage marks nobody. While a seat has a holder, its favorite only does so
-// for their parent, which brings the holder down as well.
+// Beginning to leave that stage queues nobody. While a seat has a holder, its top bidder only does
+// so for their parent, which brings the holder down as well.
 fn Planner.may_use(self, serial: Serial, seat: Seat) -> Bool {
-  favorite = @contenders.favorite(seat) else return false
-  if favorite == serial { return true }
+  top_bidder = @bids.top_bidder(seat) else return false
+  if top_bidder == serial { return true }
   seat.group.waits
     and @positions.holder(seat) == serial
-    and @positions.all.get(favorite) is some(next)
+    and @positions.all.get(top_bidder) is some(next)
     and next.lowest() < seat.group.first_exclusive - 1
 }
 
@@ -781,10 +781,10 @@ fn Planner.try_move(edit self, serial: Serial) {
   move = @plans[serial].move else return
   position = @positions.all[serial]
 
-  // Even a seat that's free is kept for its favorite.
+  // Even a seat that's free is kept for its top bidder.
   if position.is_holder()
       and @seat_under(serial, move.to) is some(seat)
-      and @contenders.favorite(seat) != serial {
+      and @bids.top_bidder(seat) != serial {
     return
   }
 
@@ -798,8 +798,8 @@ fn Planner.try_move(edit self, serial: Serial) {
   prove every other: Serial { @facts(other) == (old self).facts(other) }
   prove every other: Serial { @is_staying(other) == (old self).is_staying(other) }
   prove @detaches_whole_subtrees() and @follows(old self)
-  @withdraw_under(serial, position.parent)
-  if position.parent is some(left) { @stale.push_back(left) }
+  @withdraw_bid(serial, position.parent)
+  if position.parent is some(left) { @queue.push_back(left) }
 }
 
 fn Planner.try_remove(edit self, serial: Serial) -> Bool {
@@ -828,7 +828,7 @@ fn Planner.try_remove(edit self, serial: Serial) -> Bool {
   prove @only_unlinked(serial, parent, old self)
   prove every other: Serial { other == serial or @facts(other) == (old self).facts(other) }
   prove every other: Serial { @is_staying(other) == (old self).is_staying(other) }
-  if parent is some(left) { @stale.push_back(left) }
+  if parent is some(left) { @queue.push_back(left) }
   true
 }
 

@@ -215,7 +215,7 @@ spec fn Planner.is_up_to_date(self, serial: Serial, plan: Plan) -> Bool {
 
 spec fn Planner.has_queued_the_outdated(self, except: Serial?) -> Bool {
   every serial, plan in @plans {
-    serial == except or @is_up_to_date(serial, plan) or @stale.items().has(serial)
+    serial == except or @is_up_to_date(serial, plan) or @queue.items().has(serial)
   }
 }
 
@@ -235,7 +235,7 @@ proof fn nothing_lingers(planner: Planner, serial: Serial) {
 
 // Whether the first `round` entries of the queue are at least this deep, and the rest are deeper.
 spec fn Planner.is_queued_in_rounds(self, depth: Int, round: Int) -> Bool {
-  every i, serial in @stale.items() {
+  every i, serial in @queue.items() {
     @layers.depth(serial) >= depth and (i < round or @layers.depth(serial) > depth)
   }
 }
@@ -293,5 +293,5 @@ spec fn Planner.has_same_components(self, before: Planner) -> Bool {
 }
 
 spec fn Planner.has_kept_the_queue(self, before: Planner) -> Bool {
-  every serial in before.stale.items() { @stale.items().has(serial) }
+  every serial in before.queue.items() { @queue.items().has(serial) }
 }

@@ -35,10 +35,10 @@ pub fn Position.highest(self) -> Int {
   if @running == :enter { @height + 1 } else { @height }
 }
 
-// A parent, and the highest that a child of it may be.
-type Rung = (Serial?, Int)
+// What a child stands on: its parent, and the highest stage that it's in, even partly.
+type Footing = (Serial?, Int)
 
-fn Position.rung(self) -> Rung { (@parent, @highest()) }
+fn Position.footing(self) -> Footing { (@parent, @highest()) }
 
 // A group's exclusive stages, as its members under one parent share them.
 pub data Seat { parent: Serial?, group: Group }
@@ -99,8 +99,9 @@ pub type Positions {
   claim every seat, serial in @index.holders {
     @all.get(serial) is some(position) and position.held_seat() == seat
   }
-  claim every rung: Rung {
-    (@index.children_on.get(rung) else 0) == @all.values().count(child => child.rung() == rung)
+  claim every footing: Footing {
+    (@index.children_on.get(footing) else 0)
+      == @all.values().count(child => child.footing() == footing)
   }
   claim every serial, position in @all {
     if position.group is some(group) {
@@ -112,7 +113,7 @@ pub type Positions {
   }
 
 // Lets a component see that its children or its siblings have stepped down without visiting them.
-type Index { children_on: Map<Rung, Int> = Map(), holders: Map<Seat, Serial> = Map() }
+type Index { children_on: Map<Footing, Int> = Map(), holders: Map<Seat, Serial> = Map() }
 
 pub fn Positions.new(top: Top) -> Positions {
   claim result.top == top and result.all.is_empty() and result.declared.is_empty()
@@ -191,8 +192,9 @@ pub fn Positions.declare(edit self, group: Group) {
       @all.get(holder) is some(position) and position.held_seat() == seat
     }
 
-    invariant every rung: Rung {
-      (@index.children_on.get(rung) else 0) == @all.values().count(child => child.rung() == rung)
+    invariant every footing: Footing {
+      (@index.children_on.get(footing) else 0)
+        == @all.values().count(child => child.footing() == footing)
     }
 
     edit position = @all[serial]
@@ -324,14 +326,14 @@ fn Positions.put(edit self, serial: Serial, position: Position) {
 }
 
 fn Index.add(edit self, serial: Serial, position: Position) {
-  @children_on.increment(position.rung())
+  @children_on.increment(position.footing())
   if position.held_seat() is some(seat) { @holders[seat] = serial }
 }
 
 fn Index.remove(edit self, position: Position) {
-  proved require @children_on.has(position.rung())
+  proved require @children_on.has(position.footing())
 
-  decrement(edit @children_on, position.rung())
+  decrement(edit @children_on, position.footing())
   if position.held_seat() is some(seat) { @holders.swap_remove(seat) }
 }
 
