@@ -107,9 +107,7 @@ pub type Planner {
   }
   // A component's dependents are just its children and those that are moving to it.
   claim every serial, plan in @plans {
-    every dependent, _ in plan.dependents.reaches {
-      depends_on(@positions, @plans, dependent, serial)
-    }
+    every dependent, _ in plan.dependents.all { depends_on(@positions, @plans, dependent, serial) }
   }
   claim every serial, position in @positions.all {
     if position.parent is some(above) {
@@ -123,9 +121,7 @@ pub type Planner {
   }
   // Those links never form a cycle.
   claim every serial, plan in @plans {
-    every dependent, _ in plan.dependents.reaches {
-      @layers.depth(serial) < @layers.depth(dependent)
-    }
+    every dependent, _ in plan.dependents.all { @layers.depth(serial) < @layers.depth(dependent) }
   }
   // A move leads somewhere new, and a detach cancels it.
   claim every serial, plan in @plans {
@@ -237,7 +233,7 @@ fn Planner.lineage(self, inner: Serial?) -> Set<Serial> {
   proved require if inner is some(serial) { @plans.has(serial) }
   claim if inner is some(serial) { result.has(serial) } else { result.is_empty() }
   claim every above, plan in @plans {
-    every serial, _ in plan.dependents.reaches { result.has(above) or not result.has(serial) }
+    every serial, _ in plan.dependents.all { result.has(above) or not result.has(serial) }
   }
 
   claim terminates
@@ -249,7 +245,7 @@ fn Planner.lineage(self, inner: Serial?) -> Set<Serial> {
     invariant every waiting in pending { @plans.has(waiting) }
     invariant inner is some(first) and (seen.has(first) or pending.has(first))
     invariant every above, plan in @plans {
-      every below, _ in plan.dependents.reaches {
+      every below, _ in plan.dependents.all {
         seen.has(above) or pending.has(above) or not seen.has(below)
       }
     }
@@ -376,7 +372,7 @@ fn Planner.bound_for(self, parent: Serial) -> List<Serial> {
   claim every serial in result { @facts(serial)?.destination == parent }
   claim every serial, _ in @plans { @facts(serial)?.destination != parent or result.has(serial) }
 
-  dependents = @plans[parent].dependents.reaches
+  dependents = @plans[parent].dependents.all
   var bound = List<Serial>()
   for dependent, _ in dependents {
     invariant every serial in bound { @facts(serial)?.destination == parent }
@@ -707,9 +703,7 @@ fn Planner.reconsider(edit self, changed: Serial) {
 
       // These steps keep the search short, which matters to importers (see slow/importer.sh).
       prove @detaches_whole_subtrees() and @follows(old self)
-      prove every dependent, _ in @plans[serial].dependents.reaches {
-        @layers.depth(dependent) > depth
-      }
+      prove every dependent, _ in @plans[serial].dependents.all { @layers.depth(dependent) > depth }
 
       @queue_dependents(serial, above: lower)
     }
@@ -809,7 +803,7 @@ fn Planner.try_remove(edit self, serial: Serial) -> Bool {
   claim @detaches_whole_subtrees() and result == not @plans.has(serial)
   claim if result { @has_queued_the_outdated(none) } else { identical(self, old self) }
   claim if not result and @plans[serial].is_detaching {
-    @is_on_ladder(serial) or not @plans[serial].dependents.reaches.is_empty()
+    @is_on_ladder(serial) or not @plans[serial].dependents.all.is_empty()
   }
 
   claim @follows(old self)

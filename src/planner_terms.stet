@@ -210,7 +210,7 @@ spec fn depends_on(
 spec fn Planner.is_up_to_date(self, serial: Serial, plan: Plan) -> Bool {
   plan.respects_limits()
     and (@is_on_ladder(serial)
-      or (plan.move is none and (not plan.is_detaching or not plan.dependents.reaches.is_empty())))
+      or (plan.move is none and (not plan.is_detaching or not plan.dependents.all.is_empty())))
 }
 
 spec fn Planner.has_queued_the_outdated(self, except: Serial?) -> Bool {
@@ -226,8 +226,7 @@ proof fn nothing_lingers(planner: Planner, serial: Serial) {
   claim if planner.plans.get(serial) is some(plan) { planner.is_at_rest(serial, plan) }
   decreases planner.layers.count() - planner.layers.depth(serial)
 
-  if planner.plans.get(serial) is some(plan)
-      and plan.dependents.reaches.keys().first() is some(child) {
+  if planner.plans.get(serial) is some(plan) and plan.dependents.all.keys().first() is some(child) {
     prove plan.dependents.has(child)
     nothing_lingers(planner, child)
   }
