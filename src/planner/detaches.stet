@@ -74,19 +74,14 @@ fn Planner.bound_for(self, parent: Serial) -> List<Serial> {
 // Begins a component's detach, which no earlier failure of its own may hold up.
 fn Planner.begin_detach(edit self, serial: Serial) {
   proved require @plans.has(serial)
-  claim identical(@positions, old @positions)
-  claim every other: Serial { @plans.has(other) == (old @plans).has(other) }
-  claim every other, plan in @plans {
-    (old @plans).get(other) is some(before)
-      and plan.target == before.target
-      and if other == serial {
-        plan.move is none
-          and plan.has_same_state(Plan { ..before, is_detaching: true, failed: Failures {} })
-      } else {
-        plan.move == before.move and plan.has_same_state(before)
-      }
+  spec detaching = Plan {
+    ..(old @plans)[serial],
+    move: none,
+    is_detaching: true,
+    failed: Failures {},
   }
 
+  claim @only_replaced(serial, detaching, old self)
   claim @queue.items().has(serial) and @has_kept_the_queue(old self)
 
   @cancel_move(serial)

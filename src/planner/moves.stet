@@ -78,15 +78,7 @@ fn Planner.lineage(self, inner: Serial?) -> Set<Serial> {
 
 fn Planner.cancel_move(edit self, serial: Serial) {
   proved require @plans.has(serial)
-  claim identical(@positions, old @positions)
-  claim every other: Serial { @plans.has(other) == (old @plans).has(other) }
-  claim every other, plan in @plans {
-    (old @plans).get(other) is some(before)
-      and plan.has_same_state(before)
-      and plan.target == before.target
-      and plan.move == if other == serial { none } else { before.move }
-  }
-
+  claim @only_replaced(serial, Plan { ..(old @plans)[serial], move: none }, old self)
   claim @has_kept_the_queue(old self)
 
   move = @plans[serial].move.take() else return

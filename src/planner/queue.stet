@@ -100,14 +100,7 @@ fn Planner.queue_dependents(edit self, serial: Serial, above: Height) {
 // until its next revision, which is harmless.
 fn Planner.update_reach(edit self, serial: Serial) {
   proved require @plans.has(serial)
-  claim identical(@positions, old @positions) and identical(@queue, old @queue)
-  claim every other: Serial { @plans.has(other) == (old @plans).has(other) }
-  claim every other, plan in @plans {
-    (old @plans).get(other) is some(before)
-      and plan.has_same_state(before)
-      and plan.target == before.target
-      and plan.move == before.move
-  }
+  claim @only_replaced(serial, (old @plans)[serial], old self) and identical(@queue, old @queue)
 
   position = @positions.all[serial]
   reach = @plans[serial].reach(position)

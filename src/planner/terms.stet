@@ -261,6 +261,21 @@ spec fn Plan.has_same_state(self, other: Plan) -> Bool {
     and @is_detaching == other.is_detaching
 }
 
+// Whether one component now has this plan, and every other plan and position is as it was. This
+// says nothing of ranks or dependents.
+spec fn Planner.only_replaced(self, serial: Serial, replacement: Plan, before: Planner) -> Bool {
+  identical(@positions, before.positions)
+    and (every other: Serial { @plans.has(other) == before.plans.has(other) })
+    and every other, plan in @plans {
+      before.plans.get(other) is some(earlier)
+        and plan.is_like(if other == serial { replacement } else { earlier })
+    }
+}
+
+spec fn Plan.is_like(self, other: Plan) -> Bool {
+  @has_same_state(other) and @target == other.target and @move == other.move
+}
+
 // Whether a parent has lost one dependent, and nothing else has happened except to that one.
 spec fn Planner.only_unlinked(self, serial: Serial, parent: Serial?, before: Planner) -> Bool {
   (every other: Serial {
