@@ -25,12 +25,7 @@ pub fn Planner.move(edit self, serial: Serial, parent: Serial?) -> Bool {
 
   @cancel_move(serial)
   @withdraw_bids(serial)
-  if parent != @positions.all[serial].parent {
-    @plans[serial].move = Move { to: parent }
-    reach = @plans[serial].reach(@positions.all[serial])
-    if parent is some(above) { @plans[above].dependents.put(serial, reach) }
-  }
-
+  if parent != @positions.all[serial].parent { @begin_move(serial, parent) }
   @place_bids(serial)
 
   // These steps keep the search short, which matters to importers (see slow/importer.sh).
@@ -74,6 +69,19 @@ fn Planner.lineage(self, inner: Serial?) -> Set<Serial> {
   }
 
   seen
+}
+
+fn Planner.begin_move(edit self, serial: Serial, parent: Serial?) {
+  proved require @is_staying(serial) and @plans[serial].move is none
+  proved require parent != @positions.all[serial].parent
+  proved require if parent is some(above) {
+    @plans.has(above) and @layers.depth(above) < @layers.depth(serial)
+  }
+
+  claim @only_replaced(serial, Plan { ..(old @plans)[serial], move: Move { to: parent } }, old self)
+
+  @plans[serial].move = Move { to: parent }
+  link(edit @plans, serial, @positions.all[serial], parent)
 }
 
 fn Planner.cancel_move(edit self, serial: Serial) {

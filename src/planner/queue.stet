@@ -103,9 +103,8 @@ fn Planner.update_reach(edit self, serial: Serial) {
   claim @only_replaced(serial, (old @plans)[serial], old self) and identical(@queue, old @queue)
 
   position = @positions.all[serial]
-  reach = @plans[serial].reach(position)
-  if position.parent is some(above) { @plans[above].dependents.put(serial, reach) }
-  if @plans[serial].move?.to is some(above) { @plans[above].dependents.put(serial, reach) }
+  link(edit @plans, serial, position, position.parent)
+  if @plans[serial].move is some(move) { link(edit @plans, serial, position, move.to) }
 }
 
 // The highest stage at which a component has to hear of a parent's changes. It never heads above
@@ -114,6 +113,19 @@ fn Plan.reach(self, position: Position) -> Int {
   proved require if @failed.entry is some(step) { step.height > 0 }
 
   if @move is none { @own_limit() } else { max(@own_limit(), position.highest()) }
+}
+
+// Makes a component one of a parent's dependents, or brings its reach there up to date. This and
+// unlink aren't methods, because they're called while the planner's claims on links don't hold.
+fn link(edit plans: Map<Serial, Plan>, serial: Serial, position: Position, parent: Serial?) {
+  proved require plans.has(serial) and if parent is some(above) { plans.has(above) }
+  proved require if plans[serial].failed.entry is some(step) { step.height > 0 }
+  proved require Height.of(position.highest()) is not none
+
+  if parent is some(above) {
+    reach = plans[serial].reach(position)
+    plans[above].dependents.put(serial, reach)
+  }
 }
 
 fn unlink(edit plans: Map<Serial, Plan>, serial: Serial, parent: Serial?) {
