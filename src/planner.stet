@@ -165,7 +165,7 @@ pub fn Planner.retry(edit self, serial: Serial) {
   @revise(serial, :failures(Failures {}))
 }
 
-// Changes a component's plan, which may bring it into the contest for its seat or take it out.
+// Changes a component's plan, which may make it compete or stop it.
 fn Planner.revise(edit self, serial: Serial, revision: Revision) {
   proved require @plans.has(serial) and @detaches_whole_subtrees()
   proved require every other, plan in @plans { other == serial or @is_at_rest(other, plan) }
@@ -191,9 +191,26 @@ fn Planner.revise(edit self, serial: Serial, revision: Revision) {
   }
 
   @maybe_ready.add(serial)
-  @update_reach(serial)
-  @place_bids(serial)
   prove (old self).facts(serial) is some(before) and @facts(serial) == before.revised(revision)
   prove every other, kept in @plans { other == serial or @is_at_rest(other, kept) }
+  @announce(serial)
+}
+
+// Tells a component's parents and siblings where it now stands, and passes the change on. Its old
+// bids have to be withdrawn first.
+fn Planner.announce(edit self, serial: Serial) {
+  proved require @plans.has(serial) and @detaches_whole_subtrees()
+  proved require every other, plan in @plans { other == serial or @is_at_rest(other, plan) }
+  claim @is_settled() and @changed_only(serial, old self) and @knows(serial)
+  claim if @plans.has(serial) {
+    @facts(serial) == (old self).facts(serial)
+  } else {
+    (old self).is_removable(serial)
+  }
+
+  @update_reach(serial)
+  @place_bids(serial)
+  prove @facts(serial) == (old self).facts(serial)
+  prove every other, plan in @plans { other == serial or @is_at_rest(other, plan) }
   @reconsider(serial)
 }

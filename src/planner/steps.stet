@@ -121,6 +121,12 @@ pub fn Planner.finish(edit self, step: Step, outcome: Outcome) {
     @queue.push_back(parent)
   }
 
-  failed = @plans[serial].failed
-  @revise(serial, :failures(if outcome == :failed { failed.including(step) } else { failed }))
+  match outcome {
+    :failed => @revise(serial, :failures(@plans[serial].failed.including(step)))
+    :completed => {
+      // Its plan is the same, but its bids and its reach also depend on the stages that it's in.
+      @withdraw_bids(serial)
+      @announce(serial)
+    }
+  }
 }
