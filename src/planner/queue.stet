@@ -18,58 +18,53 @@ fn Planner.reconsider(edit self, changed: Serial) {
   claim terminates
 
   @queue.push_back(changed)
-
-  // This ends, since a component is removed or moved at most once, and in between each round of the
-  // queue is deeper than the last.
-  spec var present = SpecSet.of(@plans.keys()), unmoved = present, depth = 0, round = @queue.size
+  spec var work = @work_ahead()
   while @queue.pop_front() is some(serial) {
-    invariant @detaches_whole_subtrees() and @has_queued_the_outdated(none)
-    invariant @follows(old self)
-    invariant every other, plan in @plans {
-      present.has(other) and (plan.move is none or unmoved.has(other))
-    }
+    invariant @detaches_whole_subtrees() and @has_queued_the_outdated(none) and @follows(old self)
+    invariant @has_no_more_than(work)
+    decreases (work.in_transit.size(), @layers.count() - work.depth, work.round)
 
-    invariant 0 <= round <= @queue.size and depth < @layers.count()
-    invariant @is_queued_in_rounds(depth, round)
-    decreases (present.size(), unmoved.size(), @layers.count() - depth, round)
-
-    spec depth += if round == 0 { 1 } else { 0 }
-    spec round = if round == 0 { @queue.size } else { round - 1 }
-
-    // A component may be queued more than once, and have been removed on an earlier turn.
-    if not @plans.has(serial) { continue }
-    if @try_remove(serial) {
-      spec present = present.without(serial)
-      spec depth = 0
-      spec round = @queue.size
-      continue
-    }
-
-    spec was_moving = @plans[serial].move is not none
-    @try_move(serial)
-    spec has_moved = was_moving and @plans[serial].move is none
-    spec unmoved = if has_moved { unmoved.without(serial) } else { unmoved }
-    spec depth = if has_moved { 0 } else { depth }
-    spec round = if has_moved { @queue.size } else { round }
-    prove @layers.depth(serial) >= depth and @is_queued_in_rounds(depth, round)
-
-    @maybe_ready.add(serial)
-    target = @target_of(serial)
-    if target != @plans[serial].target {
-      lower = min(target, @plans[serial].target)
-      @plans[serial].target = target
-
-      // These steps keep the search short, which matters to importers (see slow/importer.sh).
-      prove @detaches_whole_subtrees() and @follows(old self)
-      prove every dependent, _ in @plans[serial].dependents.all { @layers.depth(dependent) > depth }
-
-      @queue_dependents(serial, above: lower)
-    }
+    spec earlier = self
+    @visit(serial)
+    spec work = work.after_visit(serial, earlier, self)
   }
 
   prove every serial, plan in @plans { @is_at_rest(serial, plan) } by {
     nothing_lingers(self, serial)
   }
+}
+
+// Removes a component that's ready to go. Otherwise it carries out any move that has room by now,
+// and updates the target.
+fn Planner.visit(edit self, serial: Serial) {
+  proved require @detaches_whole_subtrees() and @has_queued_the_outdated(serial)
+  claim @detaches_whole_subtrees() and @has_queued_the_outdated(none) and @follows(old self)
+  claim @has_ended_transit(serial, old self) or @only_queued_below(serial, old self)
+
+  // A component may be queued more than once, and have been removed on an earlier turn.
+  if not @plans.has(serial) { return }
+  if @try_remove(serial) { return }
+  @try_move(serial)
+  @update_target(serial)
+}
+
+fn Planner.update_target(edit self, serial: Serial) {
+  proved require @plans.has(serial)
+  claim @only_replaced(
+    serial,
+    Plan { ..(old @plans)[serial], target: @plans[serial].target },
+    old self,
+  )
+  claim @plans[serial].respects_limits() and @only_queued_below(serial, old self)
+  claim @has_kept_the_queue(old self)
+  claim every other, plan in @plans { identical(plan.dependents, (old @plans)[other].dependents) }
+
+  @maybe_ready.add(serial)
+  target = @target_of(serial)
+  if target == @plans[serial].target { return }
+  lower = min(target, @plans[serial].target)
+  @plans[serial].target = target
+  @queue_dependents(serial, above: lower)
 }
 
 fn Planner.target_of(self, serial: Serial) -> Height {

@@ -232,13 +232,6 @@ proof fn nothing_lingers(planner: Planner, serial: Serial) {
   }
 }
 
-// Whether the first `round` entries of the queue are at least this deep, and the rest are deeper.
-spec fn Planner.is_queued_in_rounds(self, depth: Int, round: Int) -> Bool {
-  every i, serial in @queue.items() {
-    @layers.depth(serial) >= depth and (i < round or @layers.depth(serial) > depth)
-  }
-}
-
 // Whether nothing has happened since, except for moves and removals that were waiting.
 spec fn Planner.follows(self, before: Planner) -> Bool {
   @positions.top == before.positions.top
@@ -308,4 +301,60 @@ spec fn Planner.has_same_components(self, before: Planner) -> Bool {
 
 spec fn Planner.has_kept_the_queue(self, before: Planner) -> Bool {
   every serial in before.queue.items() { @queue.items().has(serial) }
+}
+
+// Why the queue empties.
+
+// A limit on what's left to do. A visit may end a move or a detach, which happens once at most for
+// each component. Any other visit only queues deeper components, so each round of the queue is
+// deeper than the last.
+spec data Work {
+  // This has every component that's moving or being detached.
+  in_transit: SpecSet<Serial>,
+  // The first `round` entries of the queue are at least this deep, and the rest are deeper.
+  depth: Int,
+  round: Int,
+}
+
+spec fn Planner.work_ahead(self) -> Work {
+  Work { in_transit: SpecSet.of(@plans.keys()), depth: 0, round: @queue.size }
+}
+
+spec fn Planner.has_no_more_than(self, work: Work) -> Bool {
+  (every serial, _ in @plans { work.in_transit.has(serial) or not @is_in_transit(serial) })
+    and 0 <= work.round <= @queue.size
+    and work.depth < @layers.count()
+    and every i, serial in @queue.items() {
+      @layers.depth(serial) >= work.depth and (i < work.round or @layers.depth(serial) > work.depth)
+    }
+}
+
+// The visited component had already been taken off the queue in `before`.
+spec fn Work.after_visit(self, serial: Serial, before: Planner, after: Planner) -> Work {
+  if after.has_ended_transit(serial, before) {
+    Work { in_transit: @in_transit.without(serial), depth: 0, round: after.queue.size }
+  } else if @round == 0 {
+    Work { ..self, depth: @depth + 1, round: before.queue.size }
+  } else {
+    Work { ..self, round: @round - 1 }
+  }
+}
+
+spec fn Planner.is_in_transit(self, serial: Serial) -> Bool {
+  @plans.get(serial) is some(plan) and (plan.move is not none or plan.is_detaching)
+}
+
+spec fn Planner.has_ended_transit(self, serial: Serial, before: Planner) -> Bool {
+  before.is_in_transit(serial) and not @is_in_transit(serial)
+}
+
+// Whether the queue has only grown since, by components that are deeper than this one.
+spec fn Planner.only_queued_below(self, serial: Serial, before: Planner) -> Bool {
+  @queue.size >= before.queue.size and every i, queued in @queue.items() {
+    if i < before.queue.size {
+      queued == before.queue.items()[i]
+    } else {
+      @layers.depth(queued) > @layers.depth(serial)
+    }
+  }
 }
