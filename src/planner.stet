@@ -132,6 +132,8 @@ pub fn Planner.attach(edit self, parent: Serial?, group: Text?) -> Serial {
 
   @attached_count += 1
   serial = @attached_count
+
+  // For the proofs, a new component is deeper than all the others, and so than its parent.
   @layers.raise(proof_only(SpecSet.of(@plans.keys())))
   @positions.add(serial, parent, group)
   @plans[serial] = Plan { cap: @positions.top }

@@ -36,7 +36,7 @@ pub fn Planner.detach(edit self, root: Serial) {
     spec earlier = self
     @begin_detach(serial)
 
-    // These steps keep the search short, which matters to importers (see slow/importer.sh).
+    // Hints that speed up the proof: only this component's detach has begun.
     prove every other: Serial {
       other == serial or @is_staying(other) == earlier.is_staying(other)
     }
@@ -113,7 +113,7 @@ fn Planner.try_remove(edit self, serial: Serial) -> Bool {
   @removed.push(serial)
   unlink(edit @plans, serial, parent)
 
-  // These steps keep the search short, which matters to importers (see slow/importer.sh).
+  // Hints that speed up the proof: only this component and its link have gone.
   prove @only_unlinked(serial, parent, old self)
   prove every other: Serial { other == serial or @facts(other) == (old self).facts(other) }
   prove every other: Serial { @is_staying(other) == (old self).is_staying(other) }

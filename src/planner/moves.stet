@@ -20,6 +20,8 @@ pub fn Planner.move(edit self, serial: Serial, parent: Serial?) -> Bool {
 
   lineage = @lineage(parent)
   if lineage.has(serial) { return false }
+
+  // This is only for the proof that the new link makes no cycle, and does nothing at run time.
   @layers.raise(proof_only(SpecSet.of(lineage.keys())))
   prove if parent is some(above) { @layers.depth(above) < @layers.depth(serial) }
 
@@ -28,7 +30,7 @@ pub fn Planner.move(edit self, serial: Serial, parent: Serial?) -> Bool {
   if parent != @positions.all[serial].parent { @begin_move(serial, parent) }
   @place_bids(serial)
 
-  // These steps keep the search short, which matters to importers (see slow/importer.sh).
+  // Hints that speed up the proof: no other component has changed, and no detach has begun.
   prove every other: Serial { @is_staying(other) == (old self).is_staying(other) }
   prove @changed_only(serial, old self)
   prove @detaches_whole_subtrees()
@@ -120,7 +122,7 @@ fn Planner.try_move(edit self, serial: Serial) {
   @plans[serial].move = none
   unlink(edit @plans, serial, position.parent)
 
-  // These steps keep the search short, which matters to importers (see slow/importer.sh).
+  // Hints that speed up the proof: one link has gone, and no component's facts have changed.
   prove @only_unlinked(serial, position.parent, old self)
   prove every other: Serial { @facts(other) == (old self).facts(other) }
   prove every other: Serial { @is_staying(other) == (old self).is_staying(other) }
