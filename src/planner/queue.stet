@@ -50,11 +50,9 @@ fn Planner.visit(edit self, serial: Serial) {
 
 fn Planner.update_target(edit self, serial: Serial) {
   proved require @plans.has(serial)
-  claim @only_replaced(
-    serial,
-    Plan { ..(old @plans)[serial], target: @plans[serial].target },
-    old self,
-  )
+  spec before = old @plans[serial]
+
+  claim @only_replaced(serial, Plan { ..before, target: @plans[serial].target }, old self)
   claim @plans[serial].respects_limits() and @only_queued_below(serial, old self)
   claim @has_kept_the_queue(old self)
   claim every other, plan in @plans { identical(plan.dependents, (old @plans)[other].dependents) }
@@ -92,37 +90,36 @@ fn Planner.queue_dependents(edit self, serial: Serial, above: Height) {
 }
 
 // Tells a component's parents its reach. A detach or the end of a move can leave that too high
-// until its next revision, which is harmless.
+// until it's next announced, which is harmless.
 fn Planner.update_reach(edit self, serial: Serial) {
   proved require @plans.has(serial)
   claim @only_replaced(serial, (old @plans)[serial], old self) and identical(@queue, old @queue)
 
-  position = @positions.all[serial]
-  link(edit @plans, serial, position, position.parent)
-  if @plans[serial].move is some(move) { link(edit @plans, serial, position, move.to) }
+  @update_reach_under(serial, @positions.all[serial].parent)
+  if @plans[serial].move is some(move) { @update_reach_under(serial, move.to) }
+}
+
+fn Planner.update_reach_under(edit self, serial: Serial, parent: Serial?) {
+  proved require @plans.has(serial)
+  proved require if parent is some(above) { depends_on(@positions, @plans, serial, above) }
+  claim @only_replaced(serial, (old @plans)[serial], old self) and identical(@queue, old @queue)
+
+  above = parent else return
+  reach = @reach_of(serial)
+  @plans[above].dependents.put(serial, reach)
 }
 
 // The highest stage at which a component has to hear of a parent's changes. It never heads above
 // its own limit, but one that's moving also waits for room in every stage that it's still in.
-fn Plan.reach(self, position: Position) -> Int {
-  proved require if @failed.entry is some(step) { step.height > 0 }
+fn Planner.reach_of(self, serial: Serial) -> Height {
+  proved require @plans.has(serial)
 
-  if @move is none { @own_limit() } else { max(@own_limit(), position.highest()) }
+  plan = @plans[serial]
+  if plan.move is none { return plan.own_limit() }
+  max(plan.own_limit(), @positions.all[serial].highest())
 }
 
-// Makes a component one of a parent's dependents, or brings its reach there up to date. This and
-// unlink aren't methods, because they're called while the planner's claims on links don't hold.
-fn link(edit plans: Map<Serial, Plan>, serial: Serial, position: Position, parent: Serial?) {
-  proved require plans.has(serial) and if parent is some(above) { plans.has(above) }
-  proved require if plans[serial].failed.entry is some(step) { step.height > 0 }
-  proved require Height.of(position.highest()) is not none
-
-  if parent is some(above) {
-    reach = plans[serial].reach(position)
-    plans[above].dependents.put(serial, reach)
-  }
-}
-
+// This isn't a method, because it's called while the planner's claims on dependents don't hold.
 fn unlink(edit plans: Map<Serial, Plan>, serial: Serial, parent: Serial?) {
   proved require if parent is some(above) { plans.has(above) }
 
