@@ -35,8 +35,9 @@ fn Planner.reconsider(edit self, changed: Serial) {
 }
 
 // Removes a component that's ready to go. Otherwise it carries out any move that has room by now,
-// and updates the target.
-fn Planner.visit(edit self, serial: Serial) {
+// and updates the target. This and update_target are inline, so that the loop above can share
+// their lookups of one plan.
+inline fn Planner.visit(edit self, serial: Serial) {
   proved require @detaches_whole_subtrees() and @has_queued_the_outdated(serial)
   claim @detaches_whole_subtrees() and @has_queued_the_outdated(none) and @follows(old self)
   claim @has_ended_transit(serial, old self) or @only_queued_below(serial, old self)
@@ -48,7 +49,7 @@ fn Planner.visit(edit self, serial: Serial) {
   @update_target(serial)
 }
 
-fn Planner.update_target(edit self, serial: Serial) {
+inline fn Planner.update_target(edit self, serial: Serial) {
   proved require @plans.has(serial)
   spec before = old @plans[serial]
 
@@ -59,10 +60,8 @@ fn Planner.update_target(edit self, serial: Serial) {
 
   @maybe_ready.add(serial)
   target = @target_of(serial)
-  if target == @plans[serial].target { return }
-  lower = min(target, @plans[serial].target)
-  @plans[serial].target = target
-  @queue_dependents(serial, above: lower)
+  previous = replace(edit @plans[serial].target, target)
+  if target != previous { @queue_dependents(serial, above: min(target, previous)) }
 }
 
 fn Planner.target_of(self, serial: Serial) -> Height {
