@@ -91,6 +91,8 @@ fn Planner.begin_detach(edit self, serial: Serial) {
   @queue.push_back(serial)
 }
 
+// Removes a component if it's being detached, is off the ladder and has no children left. Returns
+// whether it did.
 fn Planner.try_remove(edit self, serial: Serial) -> Bool {
   proved require @plans.has(serial)
     and @detaches_whole_subtrees()

@@ -83,6 +83,8 @@ fn Planner.begin_move(edit self, serial: Serial, parent: Serial?) {
   claim @only_replaced(serial, Plan { ..(old @plans)[serial], move: Move { to: parent } }, old self)
 
   @plans[serial].move = Move { to: parent }
+
+  // The planner's claims need it to be a dependent before any method is called.
   if parent is some(above) { @plans[above].dependents.put(serial, 0) }
   @update_reach_under(serial, parent)
 }

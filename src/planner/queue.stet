@@ -50,13 +50,12 @@ inline fn Planner.visit(edit self, serial: Serial) {
 }
 
 inline fn Planner.update_target(edit self, serial: Serial) {
-  proved require @plans.has(serial)
-  spec before = old @plans[serial]
-
-  claim @only_replaced(serial, Plan { ..before, target: @plans[serial].target }, old self)
-  claim @plans[serial].respects_limits() and @only_queued_below(serial, old self)
-  claim @has_kept_the_queue(old self)
-  claim every other, plan in @plans { identical(plan.dependents, (old @plans)[other].dependents) }
+  proved require @plans.has(serial) and @detaches_whole_subtrees()
+  proved require @has_queued_the_outdated(serial)
+  claim @detaches_whole_subtrees() and @follows(old self) and @only_queued_below(serial, old self)
+  claim @has_queued_the_outdated(serial) and @plans[serial].respects_limits()
+  claim @plans[serial].move == (old @plans)[serial].move
+    and identical(@plans[serial].dependents, (old @plans)[serial].dependents)
 
   @maybe_ready.add(serial)
   target = @target_of(serial)
