@@ -233,8 +233,8 @@ leaving it. Its parent is the one that `status` gives, which is the old one whil
 - Every call ends, and none of the package's lookups or indexes can fail.
 
 ### Where the proofs stop
-- The proofs say that the steps are safe, and would hold if none were handed out. That the right steps
-  come, and that everything arrives in the end, is only tested.
+- The proofs say that the steps are safe, and would hold if none were handed out. That the right
+  steps come, and that everything arrives in the end, is only tested.
 - They're made for the types that this project uses, such as Text ids and Int stages.
 - Two trees that share their ids and stages can each have the very same step running. Then either
   accepts the other's as its own, so report each step to the tree that it came from.
